@@ -1,0 +1,31 @@
+# Notes
+
+## Open questions about the spec
+- **What should separating A from C do while A = B and B = C stand?** We refuse, and give back those
+  equations, since only the excavator knows which of them is wrong. Withdrawing a single equation is
+  always allowed, so a ring of them can be undone.
+- **Is a context's number always a whole number?** We assume so. "12a" and "B/12" are refused, and
+  007 is context 7.
+- **Is an observation that's made twice one record or two?** We keep one, so one withdrawal removes it.
+
+## Rules that must always hold
+1. No context is ever earlier than itself.
+2. A change is refused as a loop only if it would make one, and the refusal gives a real chain of
+   records that it contradicts.
+3. A refused change leaves everything as it was.
+4. Nothing that I recorded is lost or altered until I withdraw it, whatever is hidden, equated or
+   separated meanwhile.
+5. One context is earlier than another just when the records that stand today say so. So after a
+   separation, the two are apart, and no order is left that depended on their being equal.
+6. The matrix shows every link that can't be inferred from others, and no other link.
+
+## Other rules
+- A context exists from the first accepted change that names it, and stays when its records are
+  withdrawn.
+- An observation or an equation that already follows from others is still recorded, and stands when
+  those are withdrawn.
+- Withdrawing something that isn't recorded is refused, even if it follows from other records. So is
+  separating two contexts that aren't equated.
+- Equating a context with itself is accepted, and changes no order. Separating it from itself is
+  refused.
+- A context that was never named is neither earlier nor later than any other.
