@@ -1,0 +1,82 @@
+// What excavators record, and a set of such records that can be looked up from either end.
+
+// The number that the excavators gave to a layer, a wall or a pit.
+pub type Context = Int where it >= 0
+
+pub type Relation = before | same_as
+
+// An observation, that `from` came before `to`, or an equation, that they're parts of one deposit.
+pub data Fact { from: Context, relation: Relation, to: Context }
+
+pub fn observation(earlier: Context, later: Context) -> Fact {
+  Fact { from: earlier, relation: :before, to: later }
+}
+
+pub fn equation(a: Context, b: Context) -> Fact { Fact { from: a, relation: :same_as, to: b } }
+
+// The way that a search follows facts: up from `from` to `to`, or down from `to` to `from`.
+pub type Direction = up | down
+
+pub fn Fact.start(self, direction: Direction) -> Context {
+  match direction {
+    :up => @from
+    :down => @to
+  }
+}
+
+pub fn Fact.end(self, direction: Direction) -> Context {
+  match direction {
+    :up => @to
+    :down => @from
+  }
+}
+
+type Index = Map<(Context, Direction), Set<Fact>>
+
+fn is_listed(index: Index, context: Context, direction: Direction, fact: Fact) -> Bool {
+  index.get((context, direction)) is some(facts) and facts.has(fact)
+}
+
+pub type Facts { index: Index }
+  // Each fact is listed under both of its ends, and nowhere else.
+  claim every context: Context, direction: Direction, fact: Fact {
+    is_listed(@index, context, direction, fact)
+      == (fact.start(direction) == context and is_listed(@index, fact.from, :up, fact))
+  }
+
+pub fn Facts.new() -> Facts {
+  claim every fact: Fact { not result.has(fact) }
+
+  Facts { index: Map() }
+}
+
+pub fn Facts.has(self, fact: Fact) -> Bool { is_listed(@index, fact.from, :up, fact) }
+
+// The facts that lead one step up or down from a context.
+pub fn Facts.leaving(self, context: Context, direction: Direction) -> List<Fact> {
+  claim every fact: Fact {
+    result.has(fact) == (@has(fact) and fact.start(direction) == context)
+  }
+
+  facts = @index.get((context, direction)) else return []
+  facts.keys()
+}
+
+// The size of `leaving`, without the cost of listing it.
+pub fn Facts.count_leaving(self, context: Context, direction: Direction) -> Size {
+  @index.get((context, direction))?.size else 0
+}
+
+pub fn Facts.add(edit self, fact: Fact) {
+  claim every other: Fact { @has(other) == (other == fact or (old self).has(other)) }
+
+  @index.get_or_insert((fact.from, :up), Set()).add(fact)
+  @index.get_or_insert((fact.to, :down), Set()).add(fact)
+}
+
+pub fn Facts.remove(edit self, fact: Fact) {
+  claim every other: Fact { @has(other) == (other != fact and (old self).has(other)) }
+
+  if edit @index.get((fact.from, :up)) is some(facts) { facts.swap_remove(fact) }
+  if edit @index.get((fact.to, :down)) is some(facts) { facts.swap_remove(fact) }
+}
