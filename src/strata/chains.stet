@@ -1,0 +1,16 @@
+// What it means for facts to put contexts in order. The library's claims are written in these
+// terms.
+import ./facts { Context, Fact, Facts }
+
+// Each fact is one of `facts` and begins where the one before it ended. An empty chain leads from a
+// context to itself.
+pub spec fn is_chain(facts: Facts, chain: [Fact], from: Context, to: Context) -> Bool {
+  if chain.size == 0 { return from == to }
+  chain[0].from == from
+    and chain[chain.size - 1].to == to
+    and every i in 1..chain.size { chain[i - 1].to == chain[i].from }
+    and every fact in chain { facts.has(fact) }
+}
+
+// Lets a claim speak of chains of any length.
+pub spec data Trail { facts: List<Fact> }

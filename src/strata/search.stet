@@ -1,0 +1,182 @@
+// Finds the shortest chain of facts between two contexts.
+import ./chains { Trail, is_chain }
+import ./facts { Context, Direction, Fact, Facts, equation }
+
+// The facts that a chain may use.
+pub type Scope = everything | equations | equations_except(Context, Context)
+
+pub fn Scope.allows(self, fact: Fact) -> Bool {
+  match self {
+    :everything => true
+    :equations => fact.relation == :same_as
+    :equations_except(a, b) => {
+      fact.relation == :same_as and fact != equation(a, b) and fact != equation(b, a)
+    }
+  }
+}
+
+pub spec fn is_chain_in(
+  facts: Facts,
+  scope: Scope,
+  chain: [Fact],
+  from: Context,
+  to: Context,
+) -> Bool {
+  is_chain(facts, chain, from, to) and every fact in chain { scope.allows(fact) }
+}
+
+// Searches from both ends, and stops when either search has its answer. Most edits name a context
+// at the top or the bottom of what's known so far, and the search from that end is over at once.
+pub fn find_chain(facts: Facts, scope: Scope, from: Context, to: Context) -> List<Fact>? {
+  claim if result is some(chain) { is_chain_in(facts, scope, chain, from, to) }
+  claim if result is none {
+    every trail: Trail { not is_chain_in(facts, scope, trail.facts, from, to) }
+  }
+
+  var up = Search.new(from, :up), down = Search.new(to, :down)
+  loop {
+    invariant up.origin == from and up.direction == :up and up.is_valid(facts, scope)
+    invariant down.origin == to and down.direction == :down and down.is_valid(facts, scope)
+
+    if up.reached_by.has(to) { return up.way_back(to, facts, scope).reversed() }
+    if down.reached_by.has(from) { return down.way_back(from, facts, scope) }
+    if up.is_over() or down.is_over() {
+      prove every trail: Trail { not is_chain_in(facts, scope, trail.facts, from, to) } by {
+        if is_chain_in(facts, scope, trail.facts, from, to) {
+          nothing_is_missed(up, facts, scope, trail.facts, from, to)
+          nothing_is_missed(down, facts, scope, trail.facts, from, to)
+        }
+      }
+
+      return none
+    }
+
+    if up.work_after_step(facts) <= down.work_after_step(facts) {
+      up.step(facts, scope)
+    } else {
+      down.step(facts, scope)
+    }
+  }
+}
+
+// A breadth-first search that's taken one context at a time.
+type Search {
+  origin: Context,
+  direction: Direction,
+  // In the order found, so it's the queue too. The origin has none.
+  reached_by: Map<Context, Fact?>,
+  visited: Size = 0,  // How many of those have had their facts followed.
+  work: Int = 0,
+}
+
+spec fn Search.is_valid(self, facts: Facts, scope: Scope) -> Bool {
+  @reached_by.has(@origin)
+    and @visited <= @reached_by.size
+    and @has_ways_back(facts, scope)
+    and @has_followed_visited(facts, scope)
+}
+
+spec fn Search.has_ways_back(self, facts: Facts, scope: Scope) -> Bool {
+  every context, way in @reached_by {
+    if way is some(fact) {
+      facts.has(fact)
+        and scope.allows(fact)
+        and fact.end(@direction) == context
+        and @reached_by.has(fact.start(@direction))
+    } else {
+      context == @origin
+    }
+  }
+}
+
+spec fn Search.has_followed_visited(self, facts: Facts, scope: Scope) -> Bool {
+  every fact: Fact {
+    if facts.has(fact) and scope.allows(fact) and @has_visited(fact.start(@direction)) {
+      @reached_by.has(fact.end(@direction))
+    }
+  }
+}
+
+spec fn Search.has_visited(self, context: Context) -> Bool {
+  @reached_by.position(context) is some(at) and at < @visited
+}
+
+fn Search.new(origin: Context, direction: Direction) -> Search {
+  var reached_by = Map<Context, Fact?>()
+  reached_by[origin] = none
+  Search { origin, direction, reached_by }
+}
+
+fn Search.is_over(self) -> Bool { @visited == @reached_by.size }
+
+// Looks ahead, so that a floor that seals thousands of contexts is only visited if it has to be.
+fn Search.work_after_step(self, facts: Facts) -> Int {
+  @work + 1 + facts.count_leaving(@reached_by.key_at(@visited), @direction)
+}
+
+fn Search.step(edit self, facts: Facts, scope: Scope) {
+  proved require @is_valid(facts, scope) and not @is_over()
+  claim @is_valid(facts, scope)
+
+  @work = @work_after_step(facts)
+  context = @reached_by.key_at(@visited)
+  leaving = facts.leaving(context, @direction)
+  for at, fact in leaving {
+    invariant @is_valid(facts, scope) and @reached_by.position(context) == @visited
+    invariant every done in leaving[..at] {
+      if scope.allows(done) { @reached_by.has(done.end(@direction)) }
+    }
+
+    end = fact.end(@direction)
+    if scope.allows(fact) and not @reached_by.has(end) { @reached_by[end] = fact }
+  }
+
+  @visited += 1
+}
+
+// The facts by which the search reached a context, the last of them first.
+fn Search.way_back(self, context: Context, facts: Facts, scope: Scope) -> List<Fact> {
+  proved require @is_valid(facts, scope) and @reached_by.has(context)
+  claim if @direction == :up {
+    is_chain_in(facts, scope, result.reversed(), @origin, context)
+  }
+
+  claim if @direction == :down { is_chain_in(facts, scope, result, context, @origin) }
+
+  var way = List<Fact>(), at = context
+  while @reached_by[at] is some(fact) {
+    invariant @reached_by.has(at)
+    invariant if @direction == :up { is_chain_in(facts, scope, way.reversed(), at, context) }
+    invariant if @direction == :down { is_chain_in(facts, scope, way, context, at) }
+
+    way.push(fact)
+    at = fact.start(@direction)
+  }
+
+  way
+}
+
+// A search that's over has reached the far end of every chain whose near end it reached.
+proof fn nothing_is_missed(
+  search: Search,
+  facts: Facts,
+  scope: Scope,
+  chain: [Fact],
+  from: Context,
+  to: Context,
+) {
+  require search.is_valid(facts, scope), is_chain_in(facts, scope, chain, from, to)
+  claim if search.is_over() and search.direction == :up and search.reached_by.has(from) {
+    search.reached_by.has(to)
+  }
+
+  claim if search.is_over() and search.direction == :down and search.reached_by.has(to) {
+    search.reached_by.has(from)
+  }
+
+  decreases chain.size
+
+  if chain.size > 0 {
+    nothing_is_missed(search, facts, scope, chain[1..], chain[0].to, to)
+  }
+}
