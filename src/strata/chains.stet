@@ -14,3 +14,21 @@ pub spec fn is_chain(facts: Facts, chain: [Fact], from: Context, to: Context) ->
 
 // Lets a claim speak of chains of any length.
 pub spec data Trail { facts: List<Fact> }
+
+// A chain that shows `from` to be earlier than `to`: it has more than equations in it.
+pub spec fn is_ordering(facts: Facts, chain: [Fact], from: Context, to: Context) -> Bool {
+  is_chain(facts, chain, from, to) and any fact in chain { fact.relation == :before }
+}
+
+// `from` is earlier than `to`, or equal to it.
+pub spec fn leads_to(facts: Facts, from: Context, to: Context) -> Bool {
+  any trail: Trail { is_chain(facts, trail.facts, from, to) }
+}
+
+pub spec fn precedes(facts: Facts, from: Context, to: Context) -> Bool {
+  any trail: Trail { is_ordering(facts, trail.facts, from, to) }
+}
+
+pub spec fn has_no_loop(facts: Facts) -> Bool {
+  every context: Context { not precedes(facts, context, context) }
+}
