@@ -1,6 +1,6 @@
 // What it means for facts to put contexts in order. The library's claims are written in these
 // terms.
-import ./facts { Context, Fact, Facts }
+import ./facts { Context, Fact, Facts, equation }
 
 // Each fact is one of `facts` and begins where the one before it ended. An empty chain leads from a
 // context to itself.
@@ -31,4 +31,17 @@ pub spec fn precedes(facts: Facts, from: Context, to: Context) -> Bool {
 
 pub spec fn has_no_loop(facts: Facts) -> Bool {
   every context: Context { not precedes(facts, context, context) }
+}
+
+// Equations alone lead from one to the other, so they're parts of one deposit.
+pub spec fn is_equating(facts: Facts, chain: [Fact], from: Context, to: Context) -> Bool {
+  is_chain(facts, chain, from, to) and every fact in chain { fact.relation == :same_as }
+}
+
+pub spec fn are_one(facts: Facts, a: Context, b: Context) -> Bool {
+  any trail: Trail { is_equating(facts, trail.facts, a, b) }
+}
+
+pub spec fn has_equations_both_ways(facts: Facts) -> Bool {
+  every a: Context, b: Context { facts.has(equation(a, b)) == facts.has(equation(b, a)) }
 }

@@ -30,3 +30,38 @@ test "only what was recorded can be withdrawn" {
   expect sequence.withdraw(observation(3, 1)) fails :not_recorded
   expect sequence.withdraw(observation(1, 2)) fails :not_recorded
 }
+
+test "equated contexts share their order, and neither is earlier than the other" {
+  var sequence = observed([(12, 11), (22, 21)])
+  expect not sequence.is_earlier(12, 21)
+  sequence.equate(22, 11)
+  expect sequence.why_earlier(12, 21)
+    == [observation(12, 11), equation(11, 22), observation(22, 21)]
+  expect sequence.are_equated(11, 22) and not sequence.are_equated(12, 22)
+  expect not sequence.is_earlier(11, 22) and not sequence.is_earlier(22, 11)
+  expect sequence.observe(11, 22) fails :contradicts(chain) and chain == [equation(22, 11)]
+}
+
+test "contexts that are in order can't be equated, whichever is named first" {
+  var sequence = observed([(3, 2), (2, 1)])
+  before = sequence
+  (a, b) = each((1, 3), (3, 1))
+  expect sequence.equate(a, b) fails :contradicts(chain)
+    and chain == [observation(3, 2), observation(2, 1)]
+  expect sequence == before
+}
+
+test "two equations can't cross between trenches" {
+  var sequence = observed([(12, 11), (22, 21)])
+  sequence.equate(11, 22)
+  expect sequence.equate(12, 21) fails :contradicts(chain) and chain.size == 3
+  sequence.withdraw(equation(22, 11))
+  sequence.equate(12, 21)
+}
+
+test "an unknown context has no order" {
+  sequence = observed([(2, 1)])
+  expect not sequence.is_earlier(9, 1)
+    and not sequence.is_earlier(2, 9)
+    and not sequence.is_earlier(9, 9)
+}
