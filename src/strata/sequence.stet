@@ -3,17 +3,20 @@
 // A Sequence stores only what the excavators recorded. Every order is worked out from those facts
 // when it's asked for, so nothing that was inferred can outlive the facts behind it.
 import ./chains {
-  are_one, has_equations_both_ways, has_no_loop, is_chain, is_ordering, leads_to, precedes,
+  Trail, are_one, has_equations_both_ways, has_no_loop, is_chain, is_ordering, leads_to, precedes,
 }
 import ./facts { Context, Fact, Facts, equation, observation }
 import ./loops
-import ./search { find_chain }
+import ./search { find_chain, is_chain_in }
 
 // Why a change was refused. A refused change leaves the sequence as it was.
 pub type Refusal =
   // The change would make a context earlier than itself. The chain is a shortest one that shows
   // it, earliest first, and is empty if a context was observed to be before itself.
   | contradicts(List<Fact>)
+  // These other equations would keep the two contexts together. The chain is empty if a context
+  // was to be separated from itself.
+  | still_equated(List<Fact>)
   | not_recorded
 
 pub type Sequence { pub readonly contexts: Set<Context>, pub readonly facts: Facts }
@@ -105,6 +108,33 @@ pub fn Sequence.withdraw(edit self, withdrawn: Fact) fails Refusal {
   @facts.remove(withdrawn)
   if withdrawn.relation == :same_as { @facts.remove(equation(withdrawn.to, withdrawn.from)) }
   proof loops.removal_makes_no_loop(was, @facts)
+}
+
+// Makes two equated contexts distinct again, by withdrawing their equation. If other equations
+// would still join them, only the excavator knows which is wrong, so the change is refused.
+pub fn Sequence.separate(edit self, a: Context, b: Context) fails Refusal {
+  spec is_joined_otherwise = any trail: Trail {
+    is_chain_in(old @facts, :equations_except(a, b), trail.facts, a, b)
+  }
+
+  claim succeeds == ((old @facts).has(equation(a, b)) and not is_joined_otherwise)
+  claim if fails :still_equated(chain) { is_chain_in(@facts, :equations_except(a, b), chain, a, b) }
+  claim if fails :not_recorded { not are_one(@facts, a, b) }
+  claim if fails { identical(self, old self) }
+  claim if succeeds { not are_one(@facts, a, b) }
+  claim if succeeds {
+    every fact: Fact {
+      @facts.has(fact)
+        == ((old @facts).has(fact) and fact != equation(a, b) and fact != equation(b, a))
+    }
+  }
+
+  if find_chain(@facts, :equations_except(a, b), a, b) is some(chain) {
+    prove is_chain_in(@facts, :equations_except(a, b), Trail { facts: chain }.facts, a, b)
+    fail :still_equated(chain)
+  }
+
+  @withdraw(equation(a, b))
 }
 
 pub fn Sequence.is_earlier(self, earlier: Context, later: Context) -> Bool {

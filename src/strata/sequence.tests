@@ -65,3 +65,36 @@ test "an unknown context has no order" {
     and not sequence.is_earlier(2, 9)
     and not sequence.is_earlier(9, 9)
 }
+
+test "separating gives each context its own observations back, and drops the order between them" {
+  var sequence = observed([(12, 11), (22, 21)])
+  sequence.equate(11, 22)
+  sequence.observe(11, 10)  // This is made while they're equal, and still belongs to 11 alone.
+  expect sequence.is_earlier(12, 21) and sequence.is_earlier(22, 10)
+
+  sequence.separate(22, 11)
+  expect not sequence.are_equated(11, 22)
+  expect sequence.is_earlier(12, 10) and sequence.is_earlier(22, 21)
+  expect not sequence.is_earlier(12, 21) and not sequence.is_earlier(22, 10)
+  sequence.observe(21, 12)
+}
+
+test "contexts that other equations join aren't separated until one of those is withdrawn" {
+  var sequence = Sequence.new()
+  for (a, b) in [(1, 2), (2, 3), (1, 3)] { sequence.equate(a, b) }
+  before = sequence
+  expect sequence.separate(1, 3) fails :still_equated(chain)
+    and chain == [equation(1, 2), equation(2, 3)]
+  expect sequence == before
+
+  sequence.withdraw(equation(2, 3))
+  sequence.separate(1, 3)
+  expect sequence.are_equated(1, 2) and not sequence.are_equated(2, 3)
+}
+
+test "only two contexts that are equated can be separated" {
+  var sequence = observed([(2, 1)])
+  expect sequence.separate(2, 1) fails :not_recorded
+  sequence.equate(1, 1)
+  expect sequence.separate(1, 1) fails :still_equated([])
+}
