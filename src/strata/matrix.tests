@@ -1,0 +1,44 @@
+import ./facts { observation }
+
+fn observed(pairs: [(Context, Context)]) -> Sequence {
+  var sequence = Sequence.new()
+  for (earlier, later) in pairs { sequence.observe(earlier, later) }
+  sequence
+}
+
+// Each link that's shown, as (earlier, later).
+fn links(sequence: Sequence) -> List<(Context, Context)> {
+  of(sequence)
+    .flat_map(deposit => deposit.directly_after.map(earlier => (earlier, deposit.contexts[0])))
+}
+
+expect of(Sequence.new()).is_empty()
+
+test "deposits are in rows, latest first" {
+  var sequence = observed([(5, 4), (4, 9), (5, 2), (3, 9)])
+  sequence.equate(4, 3)
+  sequence.add_context(7)
+  expect of(sequence) == [
+    Deposit { contexts: [2], row: 1, directly_after: [5] },
+    Deposit { contexts: [7], row: 1, directly_after: [] },
+    Deposit { contexts: [9], row: 1, directly_after: [3] },
+    Deposit { contexts: [3, 4], row: 2, directly_after: [5] },
+    Deposit { contexts: [5], row: 3, directly_after: [] },
+  ]
+}
+
+test "a hidden link reappears when an observation that implied it is withdrawn" {
+  var sequence = observed([(3, 1), (3, 2), (2, 1)])
+  expect links(sequence) == [(2, 1), (3, 2)]
+  sequence.withdraw(observation(2, 1))
+  expect links(sequence) == [(3, 1), (3, 2)]
+}
+
+test "a link that an equation hid reappears when the contexts are separated" {
+  var sequence = observed([(4, 1), (4, 3), (2, 1)])
+  before = of(sequence)
+  sequence.equate(2, 3)
+  expect links(sequence) == [(2, 1), (4, 2)]
+  sequence.separate(2, 3)
+  expect of(sequence) == before and links(sequence).has((4, 1))
+}
