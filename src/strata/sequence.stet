@@ -26,6 +26,10 @@ pub type Sequence { pub readonly contexts: Set<Context>, pub readonly facts: Fac
   claim every fact: Fact {
     if @facts.has(fact) { @contexts.has(fact.from) and @contexts.has(fact.to) }
   }
+  // No context is ever lost.
+  claim every method {
+    every context in old @contexts { @contexts.has(context) }
+  }
 
 pub fn Sequence.new() -> Sequence {
   claim result.contexts.is_empty()

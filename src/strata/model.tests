@@ -1,0 +1,210 @@
+// Compares the library with a slow model that's written from SPEC.md and calls none of its code.
+import random
+import ./facts { Fact, equation, observation }
+import ./matrix { Deposit }
+import ./sequence { Sequence }
+
+type Pair = (Int, Int)
+type Table = List<List<Bool>>
+
+// Its contexts are numbered below `count`. An equation is listed both ways round.
+data Model {
+  count: Size,
+  contexts: Set<Int> = Set(),
+  observations: Set<Pair> = Set(),
+  equations: Set<Pair> = Set(),
+}
+
+fn closed(count: Size, is_linked: fn(Int, Int) -> Bool) -> Table {
+  var links = List.filled_by(count, a => List.filled_by(count, b => is_linked(a, b)))
+  for via in 0..count {
+    for a in 0..count {
+      if not links[a][via] { continue }
+      for b in 0..count {
+        if links[via][b] { links[a][b] = true }
+      }
+    }
+  }
+
+  links
+}
+
+fn Model.equal(self) -> Table { closed(@count, (a, b) => a == b or @equations.has((a, b))) }
+
+fn Model.earlier(self) -> Table {
+  equal = @equal()
+  closed(@count, (a, b) => @observations.any(((x, y)) => equal[a][x] and equal[y][b]))
+}
+
+fn Model.has_loop(self) -> Bool {
+  earlier = @earlier()
+  @contexts.any(context => earlier[context][context])
+}
+
+// Peels off one row at a time: the deposits that nothing which remains is later than.
+fn Model.deposits(self) -> List<Deposit> {
+  equal = @equal()
+  earlier = @earlier()
+  contexts = @contexts.keys().sorted()
+  names = contexts.filter(a => not contexts.any(b => b < a and equal[a][b]))
+  var deposits = List<Deposit>(), left = copy names, row = 1
+  while not left.is_empty() {
+    top = left.filter(a => not left.any(b => earlier[a][b]))
+    for name in top {
+      below = names.filter(a => earlier[a][name])
+      deposits.push(Deposit {
+        contexts: contexts.filter(a => equal[a][name]).map(a => a),
+        row,
+        directly_after: below.filter(a => not below.any(b => earlier[a][b])).map(a => a),
+      })
+    }
+
+    left.retain(a => not top.has(a))
+    row += 1
+  }
+
+  deposits
+}
+
+fn Model.is_chain(self, chain: [Fact], from: Int, to: Int) -> Bool {
+  var at = from
+  for fact in chain {
+    recorded = if fact.relation == :before {
+      @observations.has((at, fact.to))
+    } else {
+      @equations.has((at, fact.to))
+    }
+
+    if fact.from != at or not recorded { return false }
+    at = fact.to
+  }
+
+  at == to
+}
+
+type Change = add | observe | equate | withdraw_observation | withdraw_equation | separate
+
+// The model after a change, or none if the change should be refused.
+fn Model.after(self, change: Change, a: Int, b: Int) -> Model? {
+  var next = copy self
+  match change {
+    :add => next.contexts.add(a)
+    :observe => {
+      next.contexts.extend([a, b])
+      next.observations.add((a, b))
+    }
+    :equate => {
+      next.contexts.extend([a, b])
+      next.equations.extend([(a, b), (b, a)])
+    }
+    :withdraw_observation => if not next.observations.swap_remove((a, b)) { return none }
+    :withdraw_equation | :separate => {
+      if not next.equations.swap_remove((a, b)) { return none }
+      next.equations.swap_remove((b, a))
+    }
+  }
+
+  if next.has_loop() or (change == :separate and next.equal()[a][b]) { return none }
+  next
+}
+
+fn apply(edit sequence: Sequence, change: Change, a: Size, b: Size) {
+  match change {
+    :add => sequence.add_context(a)
+    :observe => sequence.observe(a, b)
+    :equate => sequence.equate(a, b)
+    :withdraw_observation => sequence.withdraw(observation(a, b))
+    :withdraw_equation => sequence.withdraw(equation(a, b))
+    :separate => sequence.separate(a, b)
+  }
+}
+
+fn step_both(edit sequence: Sequence, edit model: Model, change: Change, a: Size, b: Size) {
+  before = sequence
+  expected = model.after(change, a, b)
+  apply(edit sequence, change, a, b) catch refusal {
+    expect expected is none and sequence == before
+    match refusal {
+      :contradicts(chain) =>
+        expect model.is_chain(chain, b, a) or (change == :equate and model.is_chain(chain, a, b))
+      :still_equated(chain) => expect change == :separate and model.is_chain(chain, a, b)
+      :not_recorded => expect change is :withdraw_observation | :withdraw_equation | :separate
+    }
+
+    return
+  }
+
+  model = expected else panic("the change should have been refused")
+}
+
+fn expect_same(sequence: Sequence, model: Model) {
+  equal = model.equal()
+  earlier = model.earlier()
+  for a in 0..model.count {
+    for b in 0..model.count {
+      expect sequence.is_earlier(a, b) == earlier[a][b]
+      expect sequence.are_equated(a, b) == equal[a][b]
+    }
+  }
+
+  expect matrix.of(sequence) == model.deposits()
+}
+
+type Few = Int where 0 <= it < 5
+
+test "any edits agree with the model" (steps: List<(Change, Few, Few)>) {
+  var sequence = Sequence.new(), model = Model { count: 5 }
+  for (change, a, b) in steps {
+    step_both(edit sequence, edit model, change, a, b)
+    expect_same(sequence, model)
+  }
+}
+
+// Generated lists are short, and seldom withdraw a fact that's there.
+test "a long run of edits agrees with the model" {
+  var rng = random.new(each(0..8)), sequence = Sequence.new(), model = Model { count: 7 }
+  for _ in 0..300 {
+    change = Change.all[rng.below(Change.all.size)]
+    recorded = if change == :withdraw_observation {
+      model.observations.keys()
+    } else {
+      model.equations.keys()
+    }
+
+    (a, b) = if change is :withdraw_observation | :withdraw_equation | :separate
+        and rng.choice(recorded) is some(pair) {
+      pair
+    } else {
+      (rng.below(7), rng.below(7))
+    }
+
+    step_both(edit sequence, edit model, change, a, b)
+    expect_same(sequence, model)
+  }
+}
+
+// The matrix is worked out 64 deposits at a time, so this has links within and across the blocks.
+test "a matrix of several blocks agrees with the model" {
+  count = each(64, 65, 170)
+  var rng = random.new(each(0..2)), sequence = Sequence.new(), model = Model { count }
+  var by_age = List.filled_by(count, i => i)
+  rng.shuffle(edit by_age)
+  for age, context in by_age {
+    sequence.add_context(context)
+    model.contexts.add(context)
+    if age == 0 { continue }
+    if count > 65 and rng.below(10) == 0 {
+      sequence.equate(context, by_age[age - 1])
+      model.equations.extend([(context, by_age[age - 1]), (by_age[age - 1], context)])
+      continue
+    }
+
+    for span in [5, 20, age] {
+      earlier = by_age[age - 1 - rng.below(min(span, age))]
+      sequence.observe(earlier, context)
+      model.observations.add((earlier, context))
+    }
+  }
+
+  expect matrix.of(sequence) == model.deposits()
+}
