@@ -1,0 +1,46 @@
+// How the command words its answers, its refusals and the matrix.
+import ./edits { Edit, spell }
+import ./strata/facts { Context, Fact }
+import ./strata/matrix { Deposit }
+import ./strata/sequence { Refusal }
+
+fn chain_text(chain: [Fact]) -> Text { chain.map(spell).join(", ") }
+
+fn numbers(contexts: [Context], separator: Str) -> Text {
+  contexts.map(context => "{context}").join(separator)
+}
+
+pub fn answer(earlier: Context, later: Context, evidence: List<Fact>?) -> Text {
+  verdict = if evidence is some(chain) { "yes: {chain_text(chain)}" } else { "no" }
+  "is {earlier} before {later}? {verdict}\n"
+}
+
+pub fn refusal(refused: Edit, why: Refusal) -> Text {
+  match why {
+    :contradicts([]) => "a context can't be before itself"
+    :contradicts(chain) => "it contradicts {chain_text(chain)}"
+    :still_equated([]) => "a context can't be separated from itself"
+    :still_equated(chain) => "they'd still be equated by {chain_text(chain)}"
+    :not_recorded if refused is :separate(_, _) => "they aren't equated"
+    :not_recorded => "that isn't recorded"
+  }
+}
+
+pub fn matrix_text(deposits: [Deposit]) -> Text {
+  var text = "", row = 0
+  for deposit in deposits {
+    if deposit.row != row {
+      row = deposit.row
+      text.add("row {row}\n")
+    }
+
+    text.add("  {numbers(deposit.contexts, " = ")}")
+    if not deposit.directly_after.is_empty() {
+      text.add(" after {numbers(deposit.directly_after, ", ")}")
+    }
+
+    text.add("\n")
+  }
+
+  text
+}
