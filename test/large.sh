@@ -1,0 +1,31 @@
+#!/bin/sh
+# Runs the built program, $PROGRAM, on sequences far larger than a real excavation's.
+set -eu
+count=100000
+
+# One deep sequence, dug from the top. Each context is also observed under the topsoil, 0, and those
+# links are all hidden. Then one more line closes a loop through all the rest.
+awk -v n=$count 'BEGIN {
+  for (i = 1; i <= n; i++) { print i, "before", i - 1; print i, "before", 0 }
+}' > deep
+awk -v n=$count 'BEGIN {
+  for (i = 0; i <= n; i++) { print "row", i + 1; print "  " i (i < n ? " after " i + 1 : "") }
+}' > expected
+"$PROGRAM" deep > out
+cmp expected out
+
+echo "1 before $count" >> deep
+code=0
+"$PROGRAM" deep > out 2> err || code=$?
+[ $code = 1 ]
+cmp expected out
+[ "$(tr ',' '\n' < err | wc -l)" -eq $((count - 1)) ]
+
+# One deposit in many parts, which are all separated again.
+awk -v n=$count 'BEGIN {
+  for (i = 1; i <= n; i++) print 0, "=", i
+  for (i = 1; i <= n; i++) print "separate", 0, i
+}' > wide
+awk -v n=$count 'BEGIN { print "row 1"; for (i = 0; i <= n; i++) print "  " i }' > expected
+"$PROGRAM" wide > out
+cmp expected out
