@@ -9,11 +9,6 @@ pub proof fn chain_is_evidence(facts: Facts, chain: [Fact], from: Context, to: C
   claim if is_chain(facts, chain, from, to) { leads_to(facts, from, to) }
   claim if is_ordering(facts, chain, from, to) { precedes(facts, from, to) }
   claim if is_equating(facts, chain, from, to) { are_one(facts, from, to) }
-
-  trail = Trail { facts: chain }
-  prove is_chain(facts, trail.facts, from, to) == is_chain(facts, chain, from, to)
-  prove is_ordering(facts, trail.facts, from, to) == is_ordering(facts, chain, from, to)
-  prove is_equating(facts, trail.facts, from, to) == is_equating(facts, chain, from, to)
 }
 
 proof fn chains_join(
@@ -31,8 +26,6 @@ proof fn chains_join(
   }
 
   prove is_chain(facts, first + second, a, c)
-
-  chain_is_evidence(facts, first + second, a, c)
 }
 
 proof fn order_is_transitive(facts: Facts, a: Context, b: Context, c: Context) {
@@ -59,12 +52,6 @@ pub proof fn removal_makes_no_loop(was: Facts, now: Facts) {
     }
 
   claim has_no_loop(now)
-
-  prove every context: Context, trail: Trail {
-    not is_ordering(now, trail.facts, context, context)
-  } by {
-    chain_is_evidence(was, trail.facts, context, context)
-  }
 }
 
 // A chain either does without a new observation, or leads up to it and on from it.
@@ -88,7 +75,6 @@ proof fn chain_after_observation(
   if chain.size > 0 {
     next = chain[0].to
     chain_after_observation(was, now, added, chain[1..], next, to)
-    chain_is_evidence(was, chain[1..], next, to)
     chain_is_evidence(was, [], from, from)
     chain_is_evidence(was, chain[..1], from, next)
     order_is_transitive(was, from, next, added.from)
@@ -108,7 +94,6 @@ pub proof fn observation_makes_no_loop(was: Facts, now: Facts, added: Fact) {
   } by {
     if is_chain(now, trail.facts, context, context) {
       chain_after_observation(was, now, added, trail.facts, context, context)
-      chain_is_evidence(was, trail.facts, context, context)
       order_is_transitive(was, added.to, context, added.from)
     }
   }
@@ -121,11 +106,9 @@ pub proof fn equals_have_no_order(facts: Facts, chain: [Fact], from: Context, to
   claim not precedes(facts, from, to)
   decreases chain.size
 
-  chain_is_evidence(facts, [], from, from)
   if chain.size > 0 {
     next = chain[0].to
     equals_have_no_order(facts, chain[1..], next, to)
-    prove chain[0] == equation(from, next)
     chain_is_evidence(facts, [equation(next, from)], next, from)
     order_is_transitive(facts, to, next, from)
   }
@@ -164,7 +147,6 @@ proof fn chain_after_equation(
   if chain.size > 0 {
     next = chain[0].to
     chain_after_equation(was, now, a, b, chain[1..], next, to)
-    chain_is_evidence(was, chain[1..], next, to)
     chain_is_evidence(was, [], from, from)
     chain_is_evidence(was, chain[..1], from, next)
     order_is_transitive(was, from, next, a)
@@ -182,7 +164,6 @@ pub proof fn equation_makes_no_loop(was: Facts, now: Facts, a: Context, b: Conte
   } by {
     if is_chain(now, trail.facts, context, context) {
       chain_after_equation(was, now, a, b, trail.facts, context, context)
-      chain_is_evidence(was, trail.facts, context, context)
       order_is_transitive(was, a, context, a)
       order_is_transitive(was, a, context, b)
       order_is_transitive(was, b, context, a)

@@ -35,7 +35,10 @@ pub fn find_chain(facts: Facts, scope: Scope, from: Context, to: Context) -> Lis
 
   var up = Search.new(from, :up), down = Search.new(to, :down)
   loop {
+    // Each search is right by itself, so it makes no difference to the proof which takes a step.
     invariant up.origin == from and up.direction == :up and up.is_valid(facts, scope)
+
+    // The same holds from the other end.
     invariant down.origin == to and down.direction == :down and down.is_valid(facts, scope)
 
     if up.reached_by.has(to) { return up.way_back(to, facts, scope).reversed() }

@@ -59,10 +59,7 @@ pub fn Sequence.observe(edit self, earlier: Context, later: Context) fails Refus
     }
   }
 
-  if find_chain(@facts, :everything, later, earlier) is some(chain) {
-    proof loops.chain_is_evidence(@facts, chain, later, earlier)
-    fail :contradicts(chain)
-  }
+  if find_chain(@facts, :everything, later, earlier) is some(chain) { fail :contradicts(chain) }
 
   spec was = @facts
   @contexts.extend([earlier, later])
@@ -133,10 +130,7 @@ pub fn Sequence.separate(edit self, a: Context, b: Context) fails Refusal {
     }
   }
 
-  if find_chain(@facts, :equations_except(a, b), a, b) is some(chain) {
-    prove is_chain_in(@facts, :equations_except(a, b), Trail { facts: chain }.facts, a, b)
-    fail :still_equated(chain)
-  }
+  if find_chain(@facts, :equations_except(a, b), a, b) is some(chain) { fail :still_equated(chain) }
 
   @withdraw(equation(a, b))
 }
@@ -158,7 +152,6 @@ pub fn Sequence.why_earlier(self, earlier: Context, later: Context) -> List<Fact
     return none
   }
 
-  proof loops.chain_is_evidence(@facts, chain, earlier, later)
   chain
 }
 
