@@ -96,7 +96,6 @@ These hold for every sequence and every call of the library that returns.
 
 ## Speed
 
-An edit at the top or the bottom of what's known is checked at once. One in the middle may search
-the whole sequence, so the order of a large file matters. With three observations for each context,
-10,000 contexts took 0.1 s in the order of digging and 3 s shuffled. 100,000 took 1.3 s in the order
-of digging, and over nine minutes shuffled.
+An edit is quickest at the top or the bottom of what's known, so the order of a very large file
+matters. With three observations for each context, 30,000 contexts took 0.2 s in the order of digging
+and 2 s shuffled. 100,000 took 1.5 s and 27 s. A question or a refusal may search the whole sequence.

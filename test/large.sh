@@ -29,3 +29,13 @@ awk -v n=$count 'BEGIN {
 awk -v n=$count 'BEGIN { print "row 1"; for (i = 0; i <= n; i++) print "  " i }' > expected
 "$PROGRAM" wide > out
 cmp expected out
+
+# The order of the observations makes no difference to the matrix. Here most of them fall in the
+# middle of what's already known.
+awk 'BEGIN {
+  for (i = 0; i < 30000; i++) { print i + 20, "before", i; print i + 21, "before", i; print i + 90, "before", i }
+}' > in_order
+awk 'BEGIN { srand(1) } { print rand(), $0 }' in_order | sort -n | cut -d ' ' -f 2- > shuffled
+"$PROGRAM" in_order > expected
+"$PROGRAM" shuffled > out
+cmp expected out

@@ -1,11 +1,13 @@
 // The order of an excavation's contexts. This is the library's main module.
 //
-// A Sequence stores only what the excavators recorded. Every order is worked out from those facts
-// when it's asked for, so nothing that was inferred can outlive the facts behind it.
+// A Sequence stores what the excavators recorded. Every order is worked out from those facts
+// when it's asked for, so nothing that was inferred can outlive the facts behind it. Its levels
+// only make it quick to see that a new fact fits.
 import ./chains {
   Trail, are_one, has_equations_both_ways, has_no_loop, is_chain, is_ordering, leads_to, precedes,
 }
 import ./facts { Context, Fact, Facts, equation, observation }
+import ./levels { Levels }
 import ./loops
 import ./search { find_chain, is_chain_in }
 
@@ -19,10 +21,11 @@ pub type Refusal =
   | still_equated(List<Fact>)
   | not_recorded
 
-pub type Sequence { pub readonly contexts: Set<Context>, pub readonly facts: Facts }
+pub type Sequence { pub readonly contexts: Set<Context>, pub readonly facts: Facts, levels: Levels }
   // No context is ever earlier than itself.
   claim has_no_loop(@facts)
   claim has_equations_both_ways(@facts)
+  claim @levels.agree_with(@facts)
   claim every fact: Fact {
     if @facts.has(fact) { @contexts.has(fact.from) and @contexts.has(fact.to) }
   }
@@ -34,7 +37,7 @@ pub type Sequence { pub readonly contexts: Set<Context>, pub readonly facts: Fac
 pub fn Sequence.new() -> Sequence {
   claim result.contexts.is_empty()
 
-  Sequence { contexts: Set(), facts: Facts.new() }
+  Sequence { contexts: Set(), facts: Facts.new(), levels: Levels.new() }
 }
 
 // Only needed for a context that nothing is known about yet. Other changes add those that they
@@ -59,12 +62,14 @@ pub fn Sequence.observe(edit self, earlier: Context, later: Context) fails Refus
     }
   }
 
-  if find_chain(@facts, :everything, later, earlier) is some(chain) { fail :contradicts(chain) }
+  if not @levels.make_room(@facts, observation(earlier, later)) {
+    fail :contradicts(blocking_chain(@facts, later, earlier))
+  }
 
-  spec was = @facts
+  proof loops.later_is_higher(@levels, @facts)
   @contexts.extend([earlier, later])
   @facts.add(observation(earlier, later))
-  proof loops.observation_makes_no_loop(was, @facts, observation(earlier, later))
+  proof loops.later_is_higher(@levels, @facts)
 }
 
 // Declares two contexts to be parts of one deposit. Each keeps its own observations.
@@ -83,14 +88,18 @@ pub fn Sequence.equate(edit self, a: Context, b: Context) fails Refusal {
     }
   }
 
-  if @why_earlier(a, b) is some(chain) { fail :contradicts(chain) }
-  if @why_earlier(b, a) is some(chain) { fail :contradicts(chain) }
+  (lower, higher) = if @levels.height(a) < @levels.height(b) { (a, b) } else { (b, a) }
+  if not @levels.make_room(@facts, equation(higher, lower)) {
+    chain = blocking_chain(@facts, lower, higher)
+    proof loops.chains_rise(@levels, @facts, chain, lower, higher)
+    fail :contradicts(chain)
+  }
 
-  spec was = @facts
+  proof loops.later_is_higher(@levels, @facts)
   @contexts.extend([a, b])
   @facts.add(equation(a, b))
   @facts.add(equation(b, a))
-  proof loops.equation_makes_no_loop(was, @facts, a, b)
+  proof loops.later_is_higher(@levels, @facts)
 }
 
 // Takes back one observation or equation. Whatever follows from the other facts stays.
@@ -105,10 +114,9 @@ pub fn Sequence.withdraw(edit self, withdrawn: Fact) fails Refusal {
   }
 
   if not @facts.has(withdrawn) { fail :not_recorded }
-  spec was = @facts
   @facts.remove(withdrawn)
   if withdrawn.relation == :same_as { @facts.remove(equation(withdrawn.to, withdrawn.from)) }
-  proof loops.removal_makes_no_loop(was, @facts)
+  proof loops.later_is_higher(@levels, @facts)
 }
 
 // Makes two equated contexts distinct again, by withdrawing their equation. If other equations
@@ -148,7 +156,8 @@ pub fn Sequence.why_earlier(self, earlier: Context, later: Context) -> List<Fact
 
   chain = try find_chain(@facts, :everything, earlier, later)
   if chain.all(fact => fact.relation == :same_as) {
-    proof loops.equals_have_no_order(@facts, chain, earlier, later)
+    proof loops.chains_rise(@levels, @facts, chain, earlier, later)
+    proof loops.later_is_higher(@levels, @facts)
     return none
   }
 
@@ -159,7 +168,12 @@ pub fn Sequence.why_earlier(self, earlier: Context, later: Context) -> List<Fact
 pub fn Sequence.are_equated(self, a: Context, b: Context) -> Bool {
   claim result == are_one(@facts, a, b)
 
-  chain = find_chain(@facts, :equations, a, b) else return false
-  proof loops.chain_is_evidence(@facts, chain, a, b)
-  true
+  find_chain(@facts, :equations, a, b) is not none
+}
+
+fn blocking_chain(facts: Facts, from: Context, to: Context) -> List<Fact> {
+  proved require leads_to(facts, from, to)
+  claim is_chain(facts, result, from, to)
+
+  find_chain(facts, :everything, from, to) else panic("only a chain can block a change")
 }
