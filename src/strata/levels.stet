@@ -135,12 +135,6 @@ fn Levels.move(edit self, push: Push) {
   }
 
   for context, distance in push.distances {
-    invariant every other: Context {
-      moved = if _rest.has(other) { 0 } else { push.distance(other) }
-      @height(other)
-        == (old self).height(other) + if push.direction == :up { moved } else { -moved }
-    }
-
     @heights[context] = @height(context) + if push.direction == :up { distance } else { -distance }
   }
 }

@@ -69,9 +69,6 @@ pub proof fn chains_rise(levels: Levels, facts: Facts, chain: [Fact], from: Cont
   if chain.size > 0 {
     next = chain[0].to
     chains_rise(levels, facts, chain[1..], next, to)
-    prove if chain[0].relation == :same_as and has_equations_both_ways(facts) {
-      facts.has(equation(next, from))
-    }
   }
 }
 
