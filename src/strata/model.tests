@@ -144,7 +144,11 @@ fn expect_same(sequence: Sequence, model: Model) {
     for b in 0..model.count {
       expect sequence.is_earlier(a, b) == earlier[a][b]
       expect sequence.are_equated(a, b) == equal[a][b]
+      expect sequence.facts.has(observation(a, b)) == model.observations.has((a, b))
+      expect sequence.facts.has(equation(a, b)) == model.equations.has((a, b))
     }
+
+    expect sequence.contexts.has(a) == model.contexts.has(a)
   }
 
   expect matrix.of(sequence) == model.deposits()

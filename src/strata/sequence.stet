@@ -34,6 +34,12 @@ pub type Sequence { pub readonly contexts: Set<Context>, pub readonly facts: Fac
     every context in old @contexts { @contexts.has(context) }
   }
 
+spec fn adds_just(before: Set<Context>, after: Set<Context>, named: [Context]) -> Bool {
+  every context: Context {
+    after.has(context) == (before.has(context) or named.has(context))
+  }
+}
+
 pub fn Sequence.new() -> Sequence {
   claim result.contexts.is_empty()
 
@@ -43,7 +49,7 @@ pub fn Sequence.new() -> Sequence {
 // Only needed for a context that nothing is known about yet. Other changes add those that they
 // name.
 pub fn Sequence.add_context(edit self, context: Context) {
-  claim @contexts.has(context) and identical(@facts, old @facts)
+  claim adds_just(old @contexts, @contexts, [context]) and identical(@facts, old @facts)
 
   @contexts.add(context)
 }
@@ -56,6 +62,7 @@ pub fn Sequence.observe(edit self, earlier: Context, later: Context) fails Refus
   }
 
   claim if fails { identical(self, old self) }
+  claim if succeeds { adds_just(old @contexts, @contexts, [earlier, later]) }
   claim if succeeds {
     every fact: Fact {
       @facts.has(fact) == ((old @facts).has(fact) or fact == observation(earlier, later))
@@ -81,6 +88,7 @@ pub fn Sequence.equate(edit self, a: Context, b: Context) fails Refusal {
   }
 
   claim if fails { identical(self, old self) }
+  claim if succeeds { adds_just(old @contexts, @contexts, [a, b]) }
   claim if succeeds {
     every fact: Fact {
       @facts.has(fact)
@@ -106,6 +114,7 @@ pub fn Sequence.equate(edit self, a: Context, b: Context) fails Refusal {
 pub fn Sequence.withdraw(edit self, withdrawn: Fact) fails Refusal {
   claim fails == not (old @facts).has(withdrawn)
   claim if fails { fails :not_recorded and identical(self, old self) }
+  claim identical(@contexts, old @contexts)
   claim if succeeds {
     every fact: Fact {
       is_mirror = withdrawn.relation == :same_as and fact == equation(withdrawn.to, withdrawn.from)
@@ -130,6 +139,7 @@ pub fn Sequence.separate(edit self, a: Context, b: Context) fails Refusal {
   claim if fails :still_equated(chain) { is_chain_in(@facts, :equations_except(a, b), chain, a, b) }
   claim if fails :not_recorded { not are_one(@facts, a, b) }
   claim if fails { identical(self, old self) }
+  claim identical(@contexts, old @contexts)
   claim if succeeds { not are_one(@facts, a, b) }
   claim if succeeds {
     every fact: Fact {
