@@ -81,16 +81,18 @@ These hold for every sequence and every call of the library that returns.
   later context is earlier than the other or equal to it, or that one of the two to be equated is
   earlier. The refusal holds an unbroken chain of standing records that shows it.
 - A refused change leaves the sequence exactly as it was.
-- An accepted change adds or removes only the record that it names, and no context is ever lost.
+- An accepted change adds or removes only the record that it names, and adds only the contexts that
+  it names. No context is ever lost.
 - `is_earlier` and `are_equated` say yes just when a chain of the records that stand says so. So no
   order outlives the observation or the equation that it depended on.
+- A separation is accepted just when the two contexts are equated and no other equations join them.
+  Otherwise the refusal says which of those is wrong, and holds any such equations.
 - After a separation, the two contexts aren't equated, directly or through others.
 
 ## What's only tested
 
 - The matrix: that it shows just the links that others don't imply, in the right rows. It's compared
-  with a slow model after every step of generated edits, and on sequences of up to 170 contexts. So
-  is the choice of which separations to refuse.
+  with a slow model after every step of generated edits, and on sequences of up to 170 contexts.
 - That a chain is a shortest one, and that calls end without a panic.
 - The command: reading the file, applying its lines, and what it prints.
 

@@ -42,6 +42,16 @@ pub spec fn are_one(facts: Facts, a: Context, b: Context) -> Bool {
   any trail: Trail { is_equating(facts, trail.facts, a, b) }
 }
 
+// A chain that would still equate the two if their own equation were withdrawn.
+pub spec fn is_detour(facts: Facts, chain: [Fact], a: Context, b: Context) -> Bool {
+  is_equating(facts, chain, a, b)
+    and every fact in chain { fact != equation(a, b) and fact != equation(b, a) }
+}
+
+pub spec fn has_detour(facts: Facts, a: Context, b: Context) -> Bool {
+  any trail: Trail { is_detour(facts, trail.facts, a, b) }
+}
+
 pub spec fn has_equations_both_ways(facts: Facts) -> Bool {
   every a: Context, b: Context { facts.has(equation(a, b)) == facts.has(equation(b, a)) }
 }

@@ -1,8 +1,8 @@
 // Proofs about chains, and that facts which agree with some heights have no loop. There's no code
 // here.
 import ./chains {
-  Trail, has_equations_both_ways, has_no_loop, is_chain, is_equating, is_ordering, leads_to,
-  precedes,
+  Trail, are_one, has_equations_both_ways, has_no_loop, is_chain, is_equating, is_ordering,
+  leads_to, precedes,
 }
 import ./facts { Context, Fact, Facts, equation }
 import ./levels { Levels }
@@ -10,6 +10,7 @@ import ./levels { Levels }
 pub proof fn chain_is_evidence(facts: Facts, chain: [Fact], from: Context, to: Context) {
   claim if is_chain(facts, chain, from, to) { leads_to(facts, from, to) }
   claim if is_ordering(facts, chain, from, to) { precedes(facts, from, to) }
+  claim if is_equating(facts, chain, from, to) { are_one(facts, from, to) }
 }
 
 proof fn chains_join(

@@ -127,8 +127,14 @@ fn step_both(edit sequence: Sequence, edit model: Model, change: Change, a: Size
     match refusal {
       :contradicts(chain) =>
         expect model.is_chain(chain, b, a) or (change == :equate and model.is_chain(chain, a, b))
-      :still_equated(chain) => expect change == :separate and model.is_chain(chain, a, b)
-      :not_recorded => expect change is :withdraw_observation | :withdraw_equation | :separate
+      :still_equated(chain) => {
+        expect change == :separate and model.is_chain(chain, a, b)
+        expect chain.all(fact => fact.relation == :same_as) and not chain.has(equation(a, b))
+      }
+      :not_recorded => {
+        expect change is :withdraw_observation | :withdraw_equation | :separate
+        expect change != :separate or not model.equal()[a][b]
+      }
     }
 
     return

@@ -4,12 +4,13 @@
 // when it's asked for, so nothing that was inferred can outlive the facts behind it. Its levels
 // only make it quick to see that a new fact fits.
 import ./chains {
-  Trail, are_one, has_equations_both_ways, has_no_loop, is_chain, is_ordering, leads_to, precedes,
+  are_one, has_detour, has_equations_both_ways, has_no_loop, is_chain, is_detour, is_ordering,
+  leads_to, precedes,
 }
 import ./facts { Context, Fact, Facts, equation, observation }
 import ./levels { Levels }
 import ./loops
-import ./search { find_chain, is_chain_in }
+import ./search { find_chain }
 
 // Why a change was refused. A refused change leaves the sequence as it was.
 pub type Refusal =
@@ -131,13 +132,12 @@ pub fn Sequence.withdraw(edit self, withdrawn: Fact) fails Refusal {
 // Makes two equated contexts distinct again, by withdrawing their equation. If other equations
 // would still join them, only the excavator knows which is wrong, so the change is refused.
 pub fn Sequence.separate(edit self, a: Context, b: Context) fails Refusal {
-  spec is_joined_otherwise = any trail: Trail {
-    is_chain_in(old @facts, :equations_except(a, b), trail.facts, a, b)
+  claim succeeds == (are_one(old @facts, a, b) and not has_detour(old @facts, a, b))
+  claim if not are_one(old @facts, a, b) { fails :not_recorded }
+  claim if has_detour(old @facts, a, b) {
+    fails :still_equated(chain) and is_detour(@facts, chain, a, b)
   }
 
-  claim succeeds == ((old @facts).has(equation(a, b)) and not is_joined_otherwise)
-  claim if fails :still_equated(chain) { is_chain_in(@facts, :equations_except(a, b), chain, a, b) }
-  claim if fails :not_recorded { not are_one(@facts, a, b) }
   claim if fails { identical(self, old self) }
   claim identical(@contexts, old @contexts)
   claim if succeeds { not are_one(@facts, a, b) }
@@ -150,6 +150,7 @@ pub fn Sequence.separate(edit self, a: Context, b: Context) fails Refusal {
 
   if find_chain(@facts, :equations_except(a, b), a, b) is some(chain) { fail :still_equated(chain) }
 
+  proof loops.chain_is_evidence(@facts, [equation(a, b)], a, b)
   @withdraw(equation(a, b))
 }
 
