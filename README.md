@@ -87,13 +87,14 @@ These hold for every sequence and every call of the library that returns.
   order outlives the observation or the equation that it depended on.
 - A separation is accepted just when the two contexts are equated and no other equations join them.
   Otherwise the refusal says which of those is wrong, and holds any such equations.
+- Each chain in a refusal, or from `why_earlier`, is a shortest one that shows what it does.
 - After a separation, the two contexts aren't equated, directly or through others.
 
 ## What's only tested
 
 - The matrix: that it shows just the links that others don't imply, in the right rows. It's compared
   with a slow model after every step of generated edits, and on sequences of up to 170 contexts.
-- That a chain is a shortest one, and that calls end without a panic.
+- That calls end without a panic.
 - The command: reading the file, applying its lines, and what it prints.
 
 ## Speed

@@ -15,9 +15,19 @@ pub spec fn is_chain(facts: Facts, chain: [Fact], from: Context, to: Context) ->
 // Lets a claim speak of chains of any length.
 pub spec data Trail { facts: List<Fact> }
 
+pub spec fn is_shortest_chain(facts: Facts, chain: [Fact], from: Context, to: Context) -> Bool {
+  is_chain(facts, chain, from, to) and every trail: Trail {
+    if is_chain(facts, trail.facts, from, to) { chain.size <= trail.facts.size }
+  }
+}
+
 // A chain that shows `from` to be earlier than `to`: it has more than equations in it.
 pub spec fn is_ordering(facts: Facts, chain: [Fact], from: Context, to: Context) -> Bool {
   is_chain(facts, chain, from, to) and any fact in chain { fact.relation == :before }
+}
+
+pub spec fn is_shortest_ordering(facts: Facts, chain: [Fact], from: Context, to: Context) -> Bool {
+  is_ordering(facts, chain, from, to) and is_shortest_chain(facts, chain, from, to)
 }
 
 // `from` is earlier than `to`, or equal to it.
@@ -50,6 +60,12 @@ pub spec fn is_detour(facts: Facts, chain: [Fact], a: Context, b: Context) -> Bo
 
 pub spec fn has_detour(facts: Facts, a: Context, b: Context) -> Bool {
   any trail: Trail { is_detour(facts, trail.facts, a, b) }
+}
+
+pub spec fn is_shortest_detour(facts: Facts, chain: [Fact], a: Context, b: Context) -> Bool {
+  is_detour(facts, chain, a, b) and every trail: Trail {
+    if is_detour(facts, trail.facts, a, b) { chain.size <= trail.facts.size }
+  }
 }
 
 pub spec fn has_equations_both_ways(facts: Facts) -> Bool {

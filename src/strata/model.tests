@@ -82,6 +82,23 @@ fn Model.is_chain(self, chain: [Fact], from: Int, to: Int) -> Bool {
   at == to
 }
 
+// The fewest links that lead from one context to another, or none if there's no way.
+fn Model.distance(self, from: Int, to: Int, is_linked: fn(Int, Int) -> Bool) -> Int? {
+  var near = Set.of([from])
+  for steps in 0..@count {
+    if near.has(to) { return steps }
+    near = near.union(@contexts.filter(b => near.any(a => is_linked(a, b))))
+  }
+
+  none
+}
+
+fn Model.is_shortest_chain(self, chain: [Fact], from: Int, to: Int) -> Bool {
+  @is_chain(chain, from, to)
+    and @distance(from, to, (a, b) => @observations.has((a, b)) or @equations.has((a, b)))
+      == chain.size
+}
+
 type Change = add | observe | equate | withdraw_observation | withdraw_equation | separate
 
 // The model after a change, or none if the change should be refused.
@@ -125,11 +142,13 @@ fn step_both(edit sequence: Sequence, edit model: Model, change: Change, a: Size
   apply(edit sequence, change, a, b) catch refusal {
     expect expected is none and sequence == before
     match refusal {
-      :contradicts(chain) =>
-        expect model.is_chain(chain, b, a) or (change == :equate and model.is_chain(chain, a, b))
+      :contradicts(chain) => expect model.is_shortest_chain(chain, b, a)
+        or (change == :equate and model.is_shortest_chain(chain, a, b))
       :still_equated(chain) => {
         expect change == :separate and model.is_chain(chain, a, b)
         expect chain.all(fact => fact.relation == :same_as) and not chain.has(equation(a, b))
+        expect model.distance(a, b, (x, y) => model.equations.has((x, y)) and (x, y) != (a, b))
+          == chain.size
       }
       :not_recorded => {
         expect change is :withdraw_observation | :withdraw_equation | :separate
@@ -149,6 +168,7 @@ fn expect_same(sequence: Sequence, model: Model) {
   for a in 0..model.count {
     for b in 0..model.count {
       expect sequence.is_earlier(a, b) == earlier[a][b]
+      if sequence.why_earlier(a, b) is some(chain) { expect model.is_shortest_chain(chain, a, b) }
       expect sequence.are_equated(a, b) == equal[a][b]
       expect sequence.facts.has(observation(a, b)) == model.observations.has((a, b))
       expect sequence.facts.has(equation(a, b)) == model.equations.has((a, b))

@@ -29,6 +29,12 @@ pub spec fn is_chain_in(
 // at the top or the bottom of what's known so far, and the search from that end is over at once.
 pub fn find_chain(facts: Facts, scope: Scope, from: Context, to: Context) -> List<Fact>? {
   claim if result is some(chain) { is_chain_in(facts, scope, chain, from, to) }
+  claim if result is some(chain) {
+    every trail: Trail {
+      if is_chain_in(facts, scope, trail.facts, from, to) { chain.size <= trail.facts.size }
+    }
+  }
+
   claim if result is none {
     every trail: Trail { not is_chain_in(facts, scope, trail.facts, from, to) }
   }
@@ -41,8 +47,16 @@ pub fn find_chain(facts: Facts, scope: Scope, from: Context, to: Context) -> Lis
     // The same holds from the other end.
     invariant down.origin == to and down.direction == :down and down.is_valid(facts, scope)
 
-    if up.reached_by.has(to) { return up.way_back(to, facts, scope).reversed() }
-    if down.reached_by.has(from) { return down.way_back(from, facts, scope) }
+    if up.reached_by.has(to) {
+      proof depth_is_least(up, facts, scope, from, to)
+      return up.way_back(to, facts, scope).reversed()
+    }
+
+    if down.reached_by.has(from) {
+      proof depth_is_least(down, facts, scope, from, to)
+      return down.way_back(from, facts, scope)
+    }
+
     if up.is_over() or down.is_over() {
       prove every trail: Trail { not is_chain_in(facts, scope, trail.facts, from, to) } by {
         if is_chain_in(facts, scope, trail.facts, from, to) {
@@ -70,13 +84,19 @@ type Search {
   reached_by: Map<Context, Fact?>,
   visited: Size = 0,  // How many of those have had their facts followed.
   work: Int = 0,
+  // How many facts lie between the origin and each context that was reached.
+  depths: ProofOnly<SpecMap<Context, Int>> = proof_only(SpecMap<Context, Int>()),
 }
+
+spec fn Search.depth(self, context: Context) -> Int { @depths.get(context) else 0 }
 
 spec fn Search.is_valid(self, facts: Facts, scope: Scope) -> Bool {
   @reached_by.has(@origin)
+    and @depth(@origin) == 0
     and @visited <= @reached_by.size
     and @has_ways_back(facts, scope)
     and @has_followed_visited(facts, scope)
+    and @is_nearest_first()
 }
 
 spec fn Search.has_ways_back(self, facts: Facts, scope: Scope) -> Bool {
@@ -86,6 +106,7 @@ spec fn Search.has_ways_back(self, facts: Facts, scope: Scope) -> Bool {
         and scope.allows(fact)
         and fact.end(@direction) == context
         and @reached_by.has(fact.start(@direction))
+        and @depth(context) == @depth(fact.start(@direction)) + 1
     } else {
       context == @origin
     }
@@ -95,7 +116,23 @@ spec fn Search.has_ways_back(self, facts: Facts, scope: Scope) -> Bool {
 spec fn Search.has_followed_visited(self, facts: Facts, scope: Scope) -> Bool {
   every fact: Fact {
     if facts.has(fact) and scope.allows(fact) and @has_visited(fact.start(@direction)) {
-      @reached_by.has(fact.end(@direction))
+      @has_followed(fact)
+    }
+  }
+}
+
+spec fn Search.has_followed(self, fact: Fact) -> Bool {
+  @reached_by.has(fact.end(@direction))
+    and @depth(fact.end(@direction)) <= @depth(fact.start(@direction)) + 1
+}
+
+// Depths never fall along the queue, and nothing is more than one deeper than what's waiting in it.
+spec fn Search.is_nearest_first(self) -> Bool {
+  every a: Context, b: Context {
+    if @reached_by.position(a) is some(i) and @reached_by.position(b) is some(j) {
+      @depth(a) <= i
+        and (if i <= j { @depth(a) <= @depth(b) })
+        and (if j >= @visited { @depth(a) <= @depth(b) + 1 })
     }
   }
 }
@@ -127,11 +164,14 @@ fn Search.step(edit self, facts: Facts, scope: Scope) {
   for at, fact in leaving {
     invariant @is_valid(facts, scope) and @reached_by.position(context) == @visited
     invariant every done in leaving[..at] {
-      if scope.allows(done) { @reached_by.has(done.end(@direction)) }
+      if scope.allows(done) { @has_followed(done) }
     }
 
     end = fact.end(@direction)
-    if scope.allows(fact) and not @reached_by.has(end) { @reached_by[end] = fact }
+    if scope.allows(fact) and not @reached_by.has(end) {
+      @reached_by[end] = fact
+      @depths = proof_only(@depths.with_entry(end, @depth(context) + 1))
+    }
   }
 
   @visited += 1
@@ -145,10 +185,11 @@ fn Search.way_back(self, context: Context, facts: Facts, scope: Scope) -> List<F
   }
 
   claim if @direction == :down { is_chain_in(facts, scope, result, context, @origin) }
+  claim result.size == @depth(context)
 
   var way = List<Fact>(), at = context
   while @reached_by[at] is some(fact) {
-    invariant @reached_by.has(at)
+    invariant @reached_by.has(at) and way.size + @depth(at) == @depth(context)
     invariant if @direction == :up { is_chain_in(facts, scope, way.reversed(), at, context) }
     invariant if @direction == :down { is_chain_in(facts, scope, way, context, at) }
 
@@ -181,5 +222,44 @@ proof fn nothing_is_missed(
 
   if chain.size > 0 {
     nothing_is_missed(search, facts, scope, chain[1..], chain[0].to, to)
+  }
+}
+
+// No chain is shorter than the way by which a search reached its far end.
+proof fn depth_is_least(search: Search, facts: Facts, scope: Scope, from: Context, to: Context) {
+  require search.is_valid(facts, scope), search.reached_by.has(from), search.reached_by.has(to)
+  claim every trail: Trail {
+    if is_chain_in(facts, scope, trail.facts, from, to) {
+      depth_gained(search, from, to) <= trail.facts.size
+    }
+  } by {
+    each_fact_gains_one(search, facts, scope, trail.facts, from, to)
+  }
+}
+
+spec fn depth_gained(search: Search, from: Context, to: Context) -> Int {
+  gain = search.depth(to) - search.depth(from)
+  if search.direction == :up { gain } else { -gain }
+}
+
+proof fn each_fact_gains_one(
+  search: Search,
+  facts: Facts,
+  scope: Scope,
+  chain: [Fact],
+  from: Context,
+  to: Context,
+) {
+  require search.is_valid(facts, scope), is_chain_in(facts, scope, chain, from, to)
+  require search.reached_by.has(from), search.reached_by.has(to)
+  claim depth_gained(search, from, to) <= chain.size
+  decreases chain.size
+
+  if chain.size == 0 { return }
+  last = chain.size - 1
+  if search.direction == :up and search.has_visited(from) {
+    each_fact_gains_one(search, facts, scope, chain[1..], chain[0].to, to)
+  } else if search.direction == :down and search.has_visited(to) {
+    each_fact_gains_one(search, facts, scope, chain[..last], from, chain[last].from)
   }
 }

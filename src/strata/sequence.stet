@@ -4,8 +4,8 @@
 // when it's asked for, so nothing that was inferred can outlive the facts behind it. Its levels
 // only make it quick to see that a new fact fits.
 import ./chains {
-  are_one, has_detour, has_equations_both_ways, has_no_loop, is_chain, is_detour, is_ordering,
-  leads_to, precedes,
+  are_one, has_detour, has_equations_both_ways, has_no_loop, is_shortest_chain, is_shortest_detour,
+  is_shortest_ordering, leads_to, precedes,
 }
 import ./facts { Context, Fact, Facts, equation, observation }
 import ./levels { Levels }
@@ -17,8 +17,8 @@ pub type Refusal =
   // The change would make a context earlier than itself. The chain is a shortest one that shows
   // it, earliest first, and is empty if a context was observed to be before itself.
   | contradicts(List<Fact>)
-  // These other equations would keep the two contexts together. The chain is empty if a context
-  // was to be separated from itself.
+  // These other equations would keep the two contexts together. The chain is a shortest one, and is
+  // empty if a context was to be separated from itself.
   | still_equated(List<Fact>)
   | not_recorded
 
@@ -59,7 +59,7 @@ pub fn Sequence.add_context(edit self, context: Context) {
 pub fn Sequence.observe(edit self, earlier: Context, later: Context) fails Refusal {
   claim fails == leads_to(old @facts, later, earlier)
   claim if fails {
-    fails :contradicts(chain) and is_chain(@facts, chain, later, earlier)
+    fails :contradicts(chain) and is_shortest_chain(@facts, chain, later, earlier)
   }
 
   claim if fails { identical(self, old self) }
@@ -85,7 +85,7 @@ pub fn Sequence.equate(edit self, a: Context, b: Context) fails Refusal {
   claim fails == (precedes(old @facts, a, b) or precedes(old @facts, b, a))
   claim if fails {
     fails :contradicts(chain)
-      and (is_ordering(@facts, chain, a, b) or is_ordering(@facts, chain, b, a))
+      and (is_shortest_ordering(@facts, chain, a, b) or is_shortest_ordering(@facts, chain, b, a))
   }
 
   claim if fails { identical(self, old self) }
@@ -135,7 +135,7 @@ pub fn Sequence.separate(edit self, a: Context, b: Context) fails Refusal {
   claim succeeds == (are_one(old @facts, a, b) and not has_detour(old @facts, a, b))
   claim if not are_one(old @facts, a, b) { fails :not_recorded }
   claim if has_detour(old @facts, a, b) {
-    fails :still_equated(chain) and is_detour(@facts, chain, a, b)
+    fails :still_equated(chain) and is_shortest_detour(@facts, chain, a, b)
   }
 
   claim if fails { identical(self, old self) }
@@ -163,7 +163,7 @@ pub fn Sequence.is_earlier(self, earlier: Context, later: Context) -> Bool {
 // A shortest chain of facts that makes one context earlier than another, or none if it isn't.
 pub fn Sequence.why_earlier(self, earlier: Context, later: Context) -> List<Fact>? {
   claim (result is not none) == precedes(@facts, earlier, later)
-  claim if result is some(chain) { is_ordering(@facts, chain, earlier, later) }
+  claim if result is some(chain) { is_shortest_ordering(@facts, chain, earlier, later) }
 
   chain = try find_chain(@facts, :everything, earlier, later)
   if chain.all(fact => fact.relation == :same_as) {
@@ -184,7 +184,7 @@ pub fn Sequence.are_equated(self, a: Context, b: Context) -> Bool {
 
 fn blocking_chain(facts: Facts, from: Context, to: Context) -> List<Fact> {
   proved require leads_to(facts, from, to)
-  claim is_chain(facts, result, from, to)
+  claim is_shortest_chain(facts, result, from, to)
 
   find_chain(facts, :everything, from, to) else panic("only a chain can block a change")
 }
