@@ -57,6 +57,53 @@ pub proof fn one_more_fact(facts: Facts, from: Context, fact: Fact, to: Context)
   order_is_transitive(facts, fact.from, fact.to, to)
 }
 
+proof fn equations_are_symmetric(facts: Facts, chain: [Fact], a: Context, b: Context) {
+  require has_equations_both_ways(facts), is_equating(facts, chain, a, b)
+  claim are_one(facts, b, a)
+  decreases chain.size
+
+  chain_is_evidence(facts, chain, a, b)
+  if chain.size > 0 {
+    next = chain[0].to
+    equations_are_symmetric(facts, chain[1..], next, b)
+    chain_is_evidence(facts, [equation(next, a)], next, a)
+    equations_join(facts, b, next, a)
+  }
+}
+
+pub proof fn equations_join(facts: Facts, a: Context, b: Context, c: Context) {
+  claim if are_one(facts, a, b) and are_one(facts, b, c) { are_one(facts, a, c) }
+
+  prove every first: Trail, second: Trail {
+    if is_equating(facts, first.facts, a, b) and is_equating(facts, second.facts, b, c) {
+      are_one(facts, a, c)
+    }
+  } by {
+    prove is_equating(facts, first.facts + second.facts, a, c)
+    chain_is_evidence(facts, first.facts + second.facts, a, c)
+  }
+}
+
+pub proof fn equality_is_an_equivalence(facts: Facts) {
+  require has_equations_both_ways(facts)
+  claim every a: Context { are_one(facts, a, a) } by { chain_is_evidence(facts, [], a, a) }
+  claim every a: Context, b: Context {
+    if are_one(facts, a, b) { are_one(facts, b, a) }
+  }
+
+  claim every a: Context, b: Context, c: Context {
+    if are_one(facts, a, b) and are_one(facts, b, c) { are_one(facts, a, c) }
+  } by {
+    equations_join(facts, a, b, c)
+  }
+
+  prove every a: Context, b: Context, trail: Trail {
+    if is_equating(facts, trail.facts, a, b) { are_one(facts, b, a) }
+  } by {
+    equations_are_symmetric(facts, trail.facts, a, b)
+  }
+}
+
 pub proof fn chains_rise(levels: Levels, facts: Facts, chain: [Fact], from: Context, to: Context) {
   require levels.agree_with(facts), is_chain(facts, chain, from, to)
   claim levels.height(from) <= levels.height(to)

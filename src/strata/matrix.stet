@@ -1,6 +1,7 @@
 // Works out a Harris matrix: the deposits in order, with only the links that others don't imply.
 import graph
 import ./facts { Context }
+import ./grouping { is_partition }
 import ./sequence { Sequence }
 
 // A context, or several that are equated. Other deposits refer to it by its lowest number.
@@ -13,7 +14,9 @@ pub data Deposit {
 // The deposits row by row, latest first, and by their lowest numbers within a row. The result
 // depends only on the contexts and facts that stand, and not on the order in which they came.
 pub fn of(sequence: Sequence) -> List<Deposit> {
-  groups = equated_groups(sequence)
+  claim is_partition(sequence, result.map(deposit => deposit.contexts))
+
+  groups = grouping.of(sequence)
   rows = rows_of(links_down(sequence, groups))
   var deposits = List.filled_by(groups.size, i => Deposit {
     contexts: groups[i],
@@ -31,25 +34,6 @@ pub fn of(sequence: Sequence) -> List<Deposit> {
 
   for edit deposit in deposits { deposit.directly_after.sort() }
   deposits
-}
-
-// Every context, in groups of those that are equated. The groups and their members are sorted.
-fn equated_groups(sequence: Sequence) -> List<List<Context>> {
-  var groups = List<List<Context>>(), placed = Set<Context>()
-  for first in sequence.contexts.keys().sorted() {
-    if placed.has(first) { continue }
-    group = graph.reachable([first], context => equated_directly(sequence, context))
-    placed.add_all(group)
-    groups.push(group.keys().sorted())
-  }
-
-  groups
-}
-
-fn equated_directly(sequence: Sequence, context: Context) -> List<Context> {
-  sequence.facts.leaving(context, :up)
-    .filter(fact => fact.relation == :same_as)
-    .map(fact => fact.to)
 }
 
 // A node for each group, with one edge to each group that was observed to be before it.
