@@ -30,7 +30,7 @@ proof fn chains_join(
   prove is_chain(facts, first + second, a, c)
 }
 
-proof fn order_is_transitive(facts: Facts, a: Context, b: Context, c: Context) {
+pub proof fn order_is_transitive(facts: Facts, a: Context, b: Context, c: Context) {
   claim if leads_to(facts, a, b) and leads_to(facts, b, c) { leads_to(facts, a, c) }
   claim if precedes(facts, a, b) and leads_to(facts, b, c) { precedes(facts, a, c) }
   claim if leads_to(facts, a, b) and precedes(facts, b, c) { precedes(facts, a, c) }

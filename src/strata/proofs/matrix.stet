@@ -1,0 +1,176 @@
+// Proofs that a graph of the deposits has the same order as the facts. There's no code here.
+part of matrix
+
+spec fn is_observation_under(facts: Facts, fact: Fact, later: [Context]) -> Bool {
+  facts.has(fact) and fact.relation == :before and later.has(fact.to)
+}
+
+spec fn is_observed_before(facts: Facts, earlier: [Context], later: [Context]) -> Bool {
+  any fact: Fact {
+    is_observation_under(facts, fact, later) and earlier.has(fact.from)
+  }
+}
+
+spec fn has_observation_from(
+  facts: Facts,
+  node_of: Map<Context, Int>,
+  node: Int,
+  later: [Context],
+) -> Bool {
+  any fact: Fact {
+    is_observation_under(facts, fact, later) and node_of.get(fact.from) == node
+  }
+}
+
+// Maps each context to the position of its group, and has no other keys.
+spec fn is_numbering(groups: [List<Context>], node_of: Map<Context, Int>) -> Bool {
+  every node, group in groups {
+    every context in group { node_of.get(context) == node }
+  } and every context, node in node_of { 0 <= node < groups.size and groups[node].has(context) }
+}
+
+spec fn is_graph_of(sequence: Sequence, groups: [List<Context>], links: Graph) -> Bool {
+  is_partition(sequence, groups)
+    and links.node_count == groups.size
+    and every later in 0..groups.size {
+      every earlier: Int {
+        has_link(links, later, earlier)
+          == (0 <= earlier < groups.size
+            and is_observed_before(sequence.facts, groups[earlier], groups[later]))
+      }
+    }
+}
+
+proof fn links_are_real(
+  sequence: Sequence,
+  groups: [List<Context>],
+  links: Graph,
+  later: Int,
+  earlier: Int,
+) {
+  require is_graph_of(sequence, groups, links),
+    0 <= earlier < groups.size,
+    has_link(links, later, earlier)
+  claim precedes(sequence.facts, groups[earlier][0], groups[later][0])
+
+  facts = sequence.facts
+  (first, last) = (groups[earlier][0], groups[later][0])
+  loops.equality_is_an_equivalence(facts)
+  prove every fact: Fact {
+    if facts.has(fact)
+        and fact.relation == :before
+        and groups[earlier].has(fact.from)
+        and groups[later].has(fact.to) {
+      precedes(facts, first, last)
+    }
+  } by {
+    prove are_one(facts, first, fact.from) and are_one(facts, fact.to, last)
+    loops.chain_is_evidence(facts, [fact], fact.from, fact.to)
+    loops.order_is_transitive(facts, first, fact.from, fact.to)
+    loops.order_is_transitive(facts, first, fact.to, last)
+  }
+}
+
+spec fn node_with(groups: [List<Context>], context: Context) -> Int {
+  groups.find_where(group => group.has(context)) else 0
+}
+
+// An equation stays inside its node, and an observation is a link.
+proof fn fact_is_in_graph(
+  sequence: Sequence,
+  groups: [List<Context>],
+  links: Graph,
+  fact: Fact,
+  node: Int,
+) {
+  require is_graph_of(sequence, groups, links), sequence.facts.has(fact)
+  require 0 <= node < groups.size, groups[node].has(fact.from)
+
+  spec next = node_with(groups, fact.to)
+  claim 0 <= next < groups.size and groups[next].has(fact.to)
+  claim if fact.relation == :before { has_link(links, next, node) } else { next == node }
+
+  loops.chain_is_evidence(sequence.facts, [fact], fact.from, fact.to)
+  loops.equations_join(sequence.facts, groups[node][0], fact.from, fact.to)
+}
+
+proof fn chains_climb_rows(
+  sequence: Sequence,
+  groups: [List<Context>],
+  links: Graph,
+  rows: [Size],
+  chain: [Fact],
+  from: Context,
+  earlier: Int,
+  later: Int,
+) {
+  require is_graph_of(sequence, groups, links), rows.size == groups.size
+  require every node in 0..rows.size { is_above_its_links(links, rows, node) }
+  require 0 <= earlier < groups.size, 0 <= later < groups.size, groups[earlier].has(from)
+  require is_chain(sequence.facts, chain, from, groups[later][0])
+  claim rows[earlier] >= rows[later]
+  claim if is_ordering(sequence.facts, chain, from, groups[later][0]) {
+    rows[earlier] > rows[later]
+  }
+
+  decreases chain.size
+
+  if chain.size > 0 {
+    next = chain[0].to
+    fact_is_in_graph(sequence, groups, links, chain[0], earlier)
+    chains_climb_rows(
+      sequence,
+      groups,
+      links,
+      rows,
+      chain[1..],
+      next,
+      node_with(groups, next),
+      later,
+    )
+  }
+}
+
+proof fn rows_follow_the_order(
+  sequence: Sequence,
+  groups: [List<Context>],
+  links: Graph,
+  rows: [Size],
+) {
+  require is_graph_of(sequence, groups, links), rows.size == groups.size
+  require every node in 0..rows.size { is_above_its_links(links, rows, node) }
+  claim every earlier in 0..groups.size {
+    every later in 0..groups.size {
+      if precedes(sequence.facts, groups[earlier][0], groups[later][0]) {
+        rows[earlier] > rows[later]
+      }
+    }
+  } by {
+    prove every trail: Trail {
+      if is_ordering(sequence.facts, trail.facts, groups[earlier][0], groups[later][0]) {
+        rows[earlier] > rows[later]
+      }
+    } by {
+      chains_climb_rows(
+        sequence,
+        groups,
+        links,
+        rows,
+        trail.facts,
+        groups[earlier][0],
+        earlier,
+        later,
+      )
+    }
+  }
+
+  claim every earlier in 0..groups.size {
+    every later in 0..groups.size {
+      if has_link(links, later, earlier) {
+        precedes(sequence.facts, groups[earlier][0], groups[later][0])
+      }
+    }
+  } by {
+    links_are_real(sequence, groups, links, later, earlier)
+  }
+}
