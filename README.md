@@ -89,11 +89,12 @@ These hold for every sequence and every call of the library that returns.
   Otherwise the refusal says which of those is wrong, and holds any such equations.
 - Each chain in a refusal, or from `why_earlier`, is a shortest one that shows what it does.
 - After a separation, the two contexts aren't equated, directly or through others.
+- In the matrix, each context is in just one deposit, with those that it's equated to and no others.
+- Each deposit is in a row below all that's later, and no lower than that makes it.
+- The matrix links two deposits just when one is earlier than the other with nothing between them.
 
 ## What's only tested
 
-- The matrix: that it shows just the links that others don't imply, in the right rows. It's compared
-  with a slow model after every step of generated edits, and on sequences of up to 170 contexts.
 - That calls end without a panic.
 - The command: reading the file, applying its lines, and what it prints.
 

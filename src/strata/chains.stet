@@ -39,6 +39,13 @@ pub spec fn precedes(facts: Facts, from: Context, to: Context) -> Bool {
   any trail: Trail { is_ordering(facts, trail.facts, from, to) }
 }
 
+// `from` is earlier than `to` with nothing between them, so no other links imply that order.
+pub spec fn directly_precedes(facts: Facts, from: Context, to: Context) -> Bool {
+  precedes(facts, from, to) and every between: Context {
+    not (precedes(facts, from, between) and precedes(facts, between, to))
+  }
+}
+
 pub spec fn has_no_loop(facts: Facts) -> Bool {
   every context: Context { not precedes(facts, context, context) }
 }

@@ -3,13 +3,8 @@ import graph
 import ./chains { Trail, are_one, is_equating }
 import ./facts { Context, Fact, Facts, equation }
 import ./loops
+import ./rising { is_rising }
 import ./sequence { Sequence }
-
-pub spec fn is_rising(contexts: [Context]) -> Bool {
-  every j in 0..contexts.size {
-    every i in 0..j { contexts[i] < contexts[j] }
-  }
-}
 
 // A context of the sequence and all that are equated to it, each listed once, and nothing else.
 pub spec fn is_group(sequence: Sequence, group: [Context]) -> Bool {

@@ -1,5 +1,6 @@
 // Lays out a graph whose nodes are deposits, and whose edges lead from later ones to earlier ones.
 import graph { Graph }
+import ./rising { is_rising }
 
 pub spec fn has_link(links: Graph, later: Int, earlier: Int) -> Bool {
   0 <= later < links.node_count and any k in links.first_edge(later)..links.first_edge(later + 1) {
@@ -67,4 +68,174 @@ pub spec fn is_supported(links: Graph, rows: [Size], node: Int) -> Bool {
     and (rows[node] == 1 or any later in 0..rows.size {
       has_link(links, later, node) and rows[node] <= rows[later] + 1
     })
+}
+
+pub spec fn leads_forward(links: Graph) -> Bool {
+  every node: Int, target: Int {
+    if has_link(links, node, target) { node < target < links.node_count }
+  }
+}
+
+// One or more links lead from the node to the target, in a graph whose links lead forward.
+pub spec fn is_below(links: Graph, node: Int, target: Int) -> Bool {
+  claim if result { node < target < links.node_count }
+  decreases links.node_count - node
+
+  any next in node + 1..links.node_count {
+    has_link(links, node, next) and (next == target or is_below(links, next, target))
+  }
+}
+
+pub spec fn is_essential(links: Graph, node: Int, target: Int) -> Bool {
+  has_link(links, node, target) and not is_implied(links, node, target)
+}
+
+pub spec fn is_implied(links: Graph, node: Int, target: Int) -> Bool {
+  any next in 0..links.node_count {
+    has_link(links, node, next) and is_below(links, next, target)
+  }
+}
+
+// Whether the list has just the node's essential links to the nodes that are numbered below `end`.
+pub spec fn lists_essential(links: Graph, node: Int, targets: [Int], end: Int) -> Bool {
+  is_rising(targets) and every target: Int {
+    targets.has(target) == (target < end and is_essential(links, node, target))
+  }
+}
+
+// For each node, its links that no longer path implies.
+//
+// Each pass settles the links into one block of 64 nodes, with a bit for each of them. So memory
+// stays linear, where a table of what every node reaches would be quadratic.
+pub fn essential_links(links: Graph) -> List<List<Int>> {
+  proved require leads_forward(links)
+  claim result.size == links.node_count
+  claim every node, targets in result { lists_essential(links, node, targets, links.node_count) }
+
+  var essential = List.filled(links.node_count, List<Int>())
+  for block in 0..links.node_count.ceil_div(64) {
+    invariant essential.size == links.node_count
+    invariant every node, targets in essential { lists_essential(links, node, targets, 64 * block) }
+
+    settle_block(links, 64 * block, edit essential)
+  }
+
+  essential
+}
+
+fn settle_block(links: Graph, start: Size, edit essential: List<List<Int>>) {
+  proved require leads_forward(links)
+    and essential.size == links.node_count
+    and start < links.node_count
+  proved require every node, targets in essential { lists_essential(links, node, targets, start) }
+  claim essential.size == links.node_count
+  claim every node, targets in essential { lists_essential(links, node, targets, start + 64) }
+
+  end = min(start + 64, links.node_count)
+  var reaches = List.filled(end, u64(0))  // The nodes of the block that are below each node.
+  for node in reverse 0..end {
+    invariant essential.size == links.node_count and reaches.size == end
+    invariant every done in node..end { marks_below(links, done, start, reaches[done]) }
+    invariant every other, targets in essential {
+      lists_essential(links, other, targets, if other < node { start } else { start + 64 })
+    }
+
+    (direct, indirect) = links_into_block(links, node, start, reaches)
+    reaches[node] = direct | indirect
+    shown = direct & ~indirect
+    proof bits_combine(direct, indirect)
+    prove marks_below(links, node, start, reaches[node])
+    prove every bit in 0..64 {
+      has_bit(shown, bit) == is_essential(links, node, start + bit)
+    }
+
+    if shown != 0 { push_bits(edit essential[node], start, shown) }
+    prove lists_essential(links, node, essential[node], start + 64)
+  }
+}
+
+spec fn marks_below(links: Graph, node: Int, start: Int, bits: u64) -> Bool {
+  every bit in 0..64 { has_bit(bits, bit) == is_below(links, node, start + bit) }
+}
+
+// The nodes of the block that a node has a link to, and those that a longer path leads to.
+inline fn links_into_block(links: Graph, node: Size, start: Size, reaches: [u64]) -> (u64, u64) {
+  proved require leads_forward(links)
+    and node < reaches.size
+    and reaches.size == min(start + 64, links.node_count)
+  proved require every done in node + 1..reaches.size {
+    marks_below(links, done, start, reaches[done])
+  }
+
+  claim every bit in 0..64 { has_bit(result.0, bit) == has_link(links, node, start + bit) }
+  claim every bit in 0..64 {
+    has_bit(result.1, bit) == is_implied(links, node, start + bit)
+  }
+
+  var direct: u64 = 0, indirect: u64 = 0
+  targets = links.successors(node)
+  prove every next: Int {
+    has_link(links, node, next) == any target in targets { target == next }
+  }
+
+  proof zero_has_no_bits()
+  for at, target in targets {
+    invariant every bit in 0..64 {
+      has_bit(direct, bit) == any next in targets[..at] { next == start + bit }
+    }
+
+    invariant every bit in 0..64 {
+      has_bit(indirect, bit) == any next in targets[..at] { is_below(links, next, start + bit) }
+    }
+
+    prove has_link(links, node, target)
+    if target >= reaches.size { continue }
+    proof bits_combine(indirect, reaches[target])
+    indirect |= reaches[target]
+    if target >= start {
+      proof set_bit_if(direct, target - start, true)
+      direct |= u64(1) << (target - start)
+    }
+  }
+
+  (direct, indirect)
+}
+
+// Appends `start + bit` for each bit that's set, lowest first.
+fn push_bits(edit numbers: List<Int>, start: Size, bits: u64) {
+  proved require is_rising(numbers) and every number in numbers { number < start }
+  claim is_rising(numbers)
+  claim every number: Int {
+    numbers.has(number) == ((old numbers).has(number) or has_bit(bits, number - start))
+  }
+
+  var left = bits
+  while left != 0 {
+    invariant is_rising(numbers)
+    invariant every number in numbers { number < start + left.trailing_zeros() }
+    invariant every number: Int {
+      (numbers.has(number) or has_bit(left, number - start))
+        == ((old numbers).has(number) or has_bit(bits, number - start))
+    }
+
+    proof lowest_bit_is_cleared(left)
+    numbers.push(start + left.trailing_zeros())
+    left &= left - 1
+  }
+}
+
+proof fn bits_combine(a: u64, b: u64) {
+  claim every bit in 0..64 { has_bit(a | b, bit) == (has_bit(a, bit) or has_bit(b, bit)) }
+  claim every bit in 0..64 {
+    has_bit(a & ~b, bit) == (has_bit(a, bit) and not has_bit(b, bit))
+  }
+}
+
+proof fn lowest_bit_is_cleared(bits: u64) {
+  require bits != 0
+
+  spec rest = bits & (bits -% 1)
+  spec lowest = bits.trailing_zeros()
+  claim lowest < rest.trailing_zeros()
+  claim every bit in 0..64 { has_bit(bits, bit) == (has_bit(rest, bit) or bit == lowest) }
 }

@@ -2,11 +2,15 @@
 part proofs/matrix
 
 import graph { Graph }
-import ./chains { Trail, are_one, is_chain, is_ordering, leads_to, precedes }
+import ./chains { Trail, are_one, directly_precedes, is_chain, is_ordering, leads_to, precedes }
 import ./facts { Context, Fact, Facts, equation, observation }
 import ./grouping { is_partition }
-import ./links { from_lists, has_link, is_above_its_links, is_supported, rows_of }
+import ./links {
+  essential_links, from_lists, has_link, is_above_its_links, is_below, is_essential, is_implied,
+  leads_forward, rows_of,
+}
 import ./loops
+import ./rising { is_rising }
 import ./sequence { Sequence }
 
 // A context, or several that are equated. Other deposits refer to it by its lowest number.
@@ -31,6 +35,18 @@ pub spec fn has_right_rows(facts: Facts, deposits: [Deposit]) -> Bool {
   }
 }
 
+// The deposit lists those that are directly before it, once each, and nothing else.
+pub spec fn has_right_links(facts: Facts, deposits: [Deposit], later: Deposit) -> Bool {
+  is_rising(later.directly_after)
+    and every name in later.directly_after {
+      any earlier in deposits { earlier.name() == name }
+    }
+    and every earlier in deposits {
+      later.directly_after.has(earlier.name())
+        == directly_precedes(facts, earlier.name(), later.name())
+    }
+}
+
 pub spec fn is_in_reading_order(deposits: [Deposit]) -> Bool {
   every j in 0..deposits.size {
     every i in 0..j {
@@ -45,16 +61,52 @@ pub spec fn is_in_reading_order(deposits: [Deposit]) -> Bool {
 pub fn of(sequence: Sequence) -> List<Deposit> {
   claim is_partition(sequence, result.map(deposit => deposit.contexts))
   claim has_right_rows(sequence.facts, result) and is_in_reading_order(result)
+  claim every deposit in result { has_right_links(sequence.facts, result, deposit) }
 
-  var deposits = unlinked_deposits(sequence)
-  links = links_down(sequence, deposits.map(deposit => deposit.contexts))
-  for (later, earlier) in essential_links(links) {
-    name = deposits[earlier].contexts[0]
-    deposits[later].directly_after.push(name)
+  unlinked = unlinked_deposits(sequence)
+  groups = unlinked.map(deposit => deposit.contexts)
+  links = links_down(sequence, groups)
+  proof links_lead_down_the_rows(sequence, unlinked, links)
+  shown = essential_links(links)
+  deposits = List.filled_by(unlinked.size, i => Deposit {
+    ..unlinked[i],
+    directly_after: names_of(unlinked, shown[i]),
+  })
+
+  proof essential_links_are_direct(sequence, groups, links)
+  prove every i in 0..deposits.size {
+    deposits[i].name() == groups[i][0] and unlinked[i].name() == groups[i][0]
   }
 
-  for edit deposit in deposits { deposit.directly_after.sort() }
+  prove every i in 0..deposits.size { has_right_links(sequence.facts, deposits, deposits[i]) } by {
+    prove every j in 0..deposits.size {
+      deposits[i].directly_after.has(deposits[j].name()) == shown[i].has(j)
+    }
+
+    prove every j in 0..deposits.size { shown[i].has(j) == is_essential(links, i, j) }
+    prove every name in deposits[i].directly_after {
+      any j in shown[i] { deposits[j].name() == name }
+    }
+  }
+
+  prove deposits.map(deposit => deposit.contexts) == groups
   deposits
+}
+
+fn names_of(deposits: [Deposit], nodes: [Int]) -> List<Context> {
+  proved require is_rising(nodes) and every node in nodes { 0 <= node < deposits.size }
+  proved require every j in 0..deposits.size {
+    every i in 0..j { deposits[i].name() != deposits[j].name() }
+  }
+
+  claim is_rising(result)
+  claim every name in result {
+    any node in nodes { deposits[node].name() == name }
+  }
+
+  claim every node, deposit in deposits { result.has(deposit.name()) == nodes.has(node) }
+
+  nodes.map(node => deposits[node].contexts[0]).sorted()
 }
 
 fn unlinked_deposits(sequence: Sequence) -> List<Deposit> {
@@ -141,33 +193,4 @@ fn nodes_before(facts: Facts, group: [Context], node_of: Map<Context, Int>) -> L
   nodes.sort()
   nodes.dedup()
   nodes
-}
-
-// The edges that no longer path implies. Each edge has to lead to a node with a higher number.
-//
-// Each pass settles the edges into one block of 64 nodes, with a bit for each of them. So memory
-// stays linear, where a table of what every node reaches would be quadratic.
-fn essential_links(links: Graph) -> List<(Int, Int)> {
-  var essential = List<(Int, Int)>()
-  for start in 0..links.node_count by 64 {
-    end = min(start + 64, links.node_count)
-    var reaches = List.filled(end, u64(0))  // The nodes of the block that are below each node.
-    for node in reverse 0..end {
-      var direct: u64 = 0, indirect: u64 = 0
-      for target in links.successors(node) {
-        if target >= end { continue }
-        indirect |= reaches[target]
-        if target >= start { direct |= u64(1) << (target - start) }
-      }
-
-      reaches[node] = direct | indirect
-      var shown = direct & ~indirect
-      while shown != 0 {
-        essential.push((node, start + shown.trailing_zeros()))
-        shown &= shown - 1
-      }
-    }
-  }
-
-  essential
 }

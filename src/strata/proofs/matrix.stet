@@ -174,3 +174,156 @@ proof fn rows_follow_the_order(
     links_are_real(sequence, groups, links, later, earlier)
   }
 }
+
+proof fn links_lead_down_the_rows(sequence: Sequence, deposits: [Deposit], links: Graph) {
+  spec groups = deposits.map(deposit => deposit.contexts)
+
+  require is_graph_of(sequence, groups, links)
+  require has_right_rows(sequence.facts, deposits), is_in_reading_order(deposits)
+
+  claim leads_forward(links)
+
+  prove every later: Int, earlier: Int {
+    if has_link(links, later, earlier) { later < earlier < links.node_count }
+  } by {
+    links_are_real(sequence, groups, links, later, earlier)
+    prove precedes(sequence.facts, deposits[earlier].name(), deposits[later].name())
+  }
+}
+
+proof fn paths_are_real(
+  sequence: Sequence,
+  groups: [List<Context>],
+  links: Graph,
+  later: Int,
+  earlier: Int,
+) {
+  require is_graph_of(sequence, groups, links), later >= 0, is_below(links, later, earlier)
+  claim precedes(sequence.facts, groups[earlier][0], groups[later][0])
+  decreases groups.size - later
+
+  prove every next in later + 1..groups.size {
+    if has_link(links, later, next) and (next == earlier or is_below(links, next, earlier)) {
+      precedes(sequence.facts, groups[earlier][0], groups[later][0])
+    }
+  } by {
+    links_are_real(sequence, groups, links, later, next)
+    if next != earlier { paths_are_real(sequence, groups, links, next, earlier) }
+    loops.order_is_transitive(sequence.facts, groups[earlier][0], groups[next][0], groups[later][0])
+  }
+}
+
+proof fn chains_are_paths(
+  sequence: Sequence,
+  groups: [List<Context>],
+  links: Graph,
+  chain: [Fact],
+  from: Context,
+  to: Context,
+) {
+  require is_graph_of(sequence, groups, links), leads_forward(links)
+  require is_chain(sequence.facts, chain, from, to), sequence.contexts.has(from)
+
+  spec earlier = node_with(groups, from)
+  spec later = node_with(groups, to)
+  claim sequence.contexts.has(to)
+  claim if is_ordering(sequence.facts, chain, from, to) {
+    is_below(links, later, earlier)
+  } else {
+    later == earlier
+  }
+
+  decreases chain.size
+
+  if chain.size > 0 {
+    last = chain[chain.size - 1]
+    chains_are_paths(sequence, groups, links, chain[..chain.size - 1], from, last.from)
+    fact_is_in_graph(sequence, groups, links, last, node_with(groups, last.from))
+  }
+}
+
+proof fn order_is_in_graph(
+  sequence: Sequence,
+  groups: [List<Context>],
+  links: Graph,
+  a: Context,
+  b: Context,
+) {
+  require is_graph_of(sequence, groups, links), leads_forward(links)
+  claim if precedes(sequence.facts, a, b) {
+    is_below(links, node_with(groups, b), node_with(groups, a))
+  }
+
+  prove every trail: Trail {
+    if is_ordering(sequence.facts, trail.facts, a, b) {
+      is_below(links, node_with(groups, b), node_with(groups, a))
+    }
+  } by {
+    prove sequence.facts.has(trail.facts[0])
+    chains_are_paths(sequence, groups, links, trail.facts, a, b)
+  }
+}
+
+proof fn paths_join(links: Graph, a: Int, b: Int, c: Int) {
+  require is_below(links, a, b), is_below(links, b, c)
+  claim is_below(links, a, c) and is_implied(links, a, c)
+  decreases b - a
+
+  prove every next in a + 1..links.node_count {
+    if is_below(links, next, b) { is_below(links, next, c) }
+  } by {
+    paths_join(links, next, b, c)
+  }
+}
+
+proof fn essential_link_is_direct(
+  sequence: Sequence,
+  groups: [List<Context>],
+  links: Graph,
+  later: Int,
+  earlier: Int,
+) {
+  require is_graph_of(sequence, groups, links), leads_forward(links)
+  require 0 <= later < groups.size, 0 <= earlier < groups.size
+  claim is_essential(links, later, earlier)
+    == directly_precedes(sequence.facts, groups[earlier][0], groups[later][0])
+
+  facts = sequence.facts
+  (first, last) = (groups[earlier][0], groups[later][0])
+  prove node_with(groups, first) == earlier and node_with(groups, last) == later
+  order_is_in_graph(sequence, groups, links, first, last)
+  if has_link(links, later, earlier) { links_are_real(sequence, groups, links, later, earlier) }
+
+  // A context between the two lies on a longer path.
+  prove every between: Context {
+    if precedes(facts, first, between) and precedes(facts, between, last) {
+      is_implied(links, later, earlier)
+    }
+  } by {
+    order_is_in_graph(sequence, groups, links, first, between)
+    order_is_in_graph(sequence, groups, links, between, last)
+    paths_join(links, later, node_with(groups, between), earlier)
+  }
+
+  // And a longer path passes through a context between the two.
+  prove every next in 0..groups.size {
+    if has_link(links, later, next) and is_below(links, next, earlier) {
+      precedes(facts, first, groups[next][0]) and precedes(facts, groups[next][0], last)
+    }
+  } by {
+    links_are_real(sequence, groups, links, later, next)
+    paths_are_real(sequence, groups, links, next, earlier)
+  }
+}
+
+proof fn essential_links_are_direct(sequence: Sequence, groups: [List<Context>], links: Graph) {
+  require is_graph_of(sequence, groups, links), leads_forward(links)
+  claim every later in 0..groups.size {
+    every earlier in 0..groups.size {
+      is_essential(links, later, earlier)
+        == directly_precedes(sequence.facts, groups[earlier][0], groups[later][0])
+    }
+  } by {
+    essential_link_is_direct(sequence, groups, links, later, earlier)
+  }
+}
