@@ -92,6 +92,7 @@ These hold for every sequence and every call of the library that returns.
 - In the matrix, each context is in just one deposit, with those that it's equated to and no others.
 - Each deposit is in a row below all that's later, and no lower than that makes it.
 - The matrix links two deposits just when one is earlier than the other with nothing between them.
+- Following those links gives exactly the order of any two contexts, so hiding a link loses nothing.
 
 ## What's only tested
 

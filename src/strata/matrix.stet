@@ -1,5 +1,5 @@
 // Works out a Harris matrix: the deposits in order, with only the links that others don't imply.
-part proofs/matrix
+part proofs/matrix, proofs/reading
 
 import graph { Graph }
 import ./chains { Trail, are_one, directly_precedes, is_chain, is_ordering, leads_to, precedes }
@@ -56,12 +56,35 @@ pub spec fn is_in_reading_order(deposits: [Deposit]) -> Bool {
   }
 }
 
+// A reader can get from one position in the list to the other, by following links down the page.
+pub spec fn can_follow(deposits: [Deposit], later: Int, earlier: Int) -> Bool {
+  claim if result { 0 <= later < earlier < deposits.size }
+  decreases deposits.size - later
+
+  later >= 0 and any next in later + 1..deposits.size {
+    deposits[later].directly_after.has(deposits[next].name())
+      and (next == earlier or can_follow(deposits, next, earlier))
+  }
+}
+
+// The links that are shown give the true order of any two contexts. None is lost or made up.
+pub spec fn tells_the_order(facts: Facts, deposits: [Deposit]) -> Bool {
+  every i, earlier in deposits {
+    every j, later in deposits {
+      every a in earlier.contexts {
+        every b in later.contexts { precedes(facts, a, b) == can_follow(deposits, j, i) }
+      }
+    }
+  }
+}
+
 // The deposits row by row, latest first, and by their lowest numbers within a row. The result
 // depends only on the contexts and facts that stand, and not on the order in which they came.
 pub fn of(sequence: Sequence) -> List<Deposit> {
   claim is_partition(sequence, result.map(deposit => deposit.contexts))
   claim has_right_rows(sequence.facts, result) and is_in_reading_order(result)
   claim every deposit in result { has_right_links(sequence.facts, result, deposit) }
+  claim tells_the_order(sequence.facts, result)
 
   unlinked = unlinked_deposits(sequence)
   groups = unlinked.map(deposit => deposit.contexts)
@@ -90,6 +113,7 @@ pub fn of(sequence: Sequence) -> List<Deposit> {
   }
 
   prove deposits.map(deposit => deposit.contexts) == groups
+  proof direct_links_are_enough(sequence, deposits)
   deposits
 }
 
