@@ -1,5 +1,7 @@
 // These tests run the real main on a simulated machine.
+import random
 import server/scenarios { CommandResult, run_command, start_command }
+import ./strata/facts { Context, Fact, equation, observation }
 
 fn with_tool(scene: fn()) {
   scenarios.run(main, autostart: false, files: [("in", "2 before 1\r\n3 before 2")], scene)
@@ -96,5 +98,135 @@ test "a reader that goes away ends the tool with 141" with scenarios {
     process = start_command("in")
     process.close_output()
     expect process.wait_for_exit(1m) == 141
+  })
+}
+
+// The tests below write a file of edits, and make the same calls on the library themselves. They
+// spell the lines and the output afresh, and use nothing from edits.stet or wording.stet.
+type Verb = add | observe | equate | withdraw_observation | withdraw_equation | separate | ask
+type Layout = plain | padded | commented | after_comment | windows
+
+// Few enough that lines often meet, and in another order as text than as numbers.
+const numbers: List<Context> = [0, 2, 9, 10, 100, 9_223_372_036_854_775_807]
+
+type Pick = Int where 0 <= it < 6
+data Line { verb: Verb, a: Pick, b: Pick, layout: Layout }
+
+// A file, and what the library said about each of its lines.
+data Transcript {
+  file: Text = "",
+  site: Sequence = Sequence.new(),
+  answers: Text = "",
+  refusals: Text = "",
+}
+
+fn Line.text(self) -> Text {
+  (a, b) = (numbers[@a], numbers[@b])
+  words = match @verb {
+    :add => "context {a}"
+    :observe => "{a} before {b}"
+    :equate => "{a} = {b}"
+    :withdraw_observation => "withdraw {a} before {b}"
+    :withdraw_equation => "withdraw {a} = {b}"
+    :separate => "separate {a} {b}"
+    :ask => "ask {a} before {b}"
+  }
+
+  match @layout {
+    :plain => "{words}\n"
+    :padded => "\t{words.replace(" ", " \t ")} \n"
+    :commented => "{words}# 2 before 9\n"
+    :after_comment => "# 9 = 10\n\n{words}\n"
+    :windows => "{words}\r\n"
+  }
+}
+
+fn listed(chain: [Fact]) -> Text {
+  chain
+    .map(fact => "{fact.from} {if fact.relation == :before { "before" } else { "=" }} {fact.to}")
+    .join(", ")
+}
+
+fn Transcript.add(edit self, line: Line) {
+  @file.add(line.text())
+  (a, b) = (numbers[line.a], numbers[line.b])
+  {
+    match line.verb {
+      :add => @site.add_context(a)
+      :observe => @site.observe(a, b)
+      :equate => @site.equate(a, b)
+      :withdraw_observation => @site.withdraw(observation(a, b))
+      :withdraw_equation => @site.withdraw(equation(a, b))
+      :separate => @site.separate(a, b)
+      :ask => {
+        chain = @site.why_earlier(a, b) else []
+        verdict = if @site.is_earlier(a, b) { "yes: {listed(chain)}" } else { "no" }
+        @answers.add("is {a} before {b}? {verdict}\n")
+      }
+    }
+  } catch refusal {
+    reason = match refusal {
+      :contradicts(_) if a == b => "a context can't be before itself"
+      :contradicts(chain) => "it contradicts {listed(chain)}"
+      :still_equated(_) if a == b => "a context can't be separated from itself"
+      :still_equated(chain) => "they'd still be equated by {listed(chain)}"
+      :not_recorded if line.verb == :separate => "they aren't equated"
+      :not_recorded => "that isn't recorded"
+    }
+
+    @refusals.add("harris: line {@file.count("\n")} is refused: {reason}\n")
+  }
+}
+
+fn Transcript.expected(self) -> CommandResult {
+  var stdout = copy @answers
+  for row in matrix.of(@site).chunks_by(deposit => deposit.row) {
+    stdout.add("row {row[0].row}\n")
+    for deposit in row {
+      for at, context in deposit.contexts {
+        stdout.add("{if at == 0 { " " } else { " =" }} {context}")
+      }
+
+      for at, name in deposit.directly_after {
+        stdout.add("{if at == 0 { " after" } else { "," }} {name}")
+      }
+
+      stdout.add("\n")
+    }
+  }
+
+  CommandResult { exit_code: if @refusals.is_empty() { 0 } else { 1 }, stdout, stderr: @refusals }
+}
+
+test "any file prints what the library returns for its lines" (lines: List<Line>) with scenarios {
+  var transcript = Transcript {}
+  for line in lines { transcript.add(line) }
+  with_tool(() => {
+    expect run_command("", input: transcript.file) == transcript.expected()
+  })
+}
+
+// Generated lists are short, so they seldom make a long chain, or withdraw a record that's there.
+test "a long file prints what the library returns for its lines" (seed: u64) with scenarios {
+  var rng = random.new(seed), transcript = Transcript {}
+  for _ in 0..150 {
+    verb = Verb.all[rng.below(Verb.all.size)]
+    layout = Layout.all[rng.below(Layout.all.size)]
+    transcript.add(Line { verb, a: rng.below(numbers.size), b: rng.below(numbers.size), layout })
+  }
+
+  with_tool(() => {
+    expect run_command("", input: transcript.file) == transcript.expected()
+  })
+}
+
+test "one mistake anywhere in a file stops all of it" (above: List<Line>, below: List<Line>)
+    with scenarios {
+  start = above.map(line => line.text()).join("")
+  input = start + "12a before 2\n" + below.map(line => line.text()).join("")
+  stderr =
+    "harris: line {start.count("\n") + 1}: a context's number has to be made of digits alone\n"
+  with_tool(() => {
+    expect run_command("", input: input) == CommandResult { exit_code: 2, stderr }
   })
 }
