@@ -1,5 +1,6 @@
-// The lines of an edit file. README.md describes the format.
-import ./strata/facts { Context, Fact, equation, observation }
+// The lines of an edit file, and what each has to do to a sequence. README.md describes the format.
+import ./strata/chains { are_one, has_detour, leads_to, precedes }
+import ./strata/facts { Context, Fact, Facts, equation, observation }
 
 pub type Edit =
   | add_context(Context)
@@ -7,6 +8,43 @@ pub type Edit =
   | withdraw(Fact)
   | separate(Context, Context)
   | ask(Context, Context)
+
+// Whether the facts leave room for an edit.
+pub spec fn is_allowed(facts: Facts, change: Edit) -> Bool {
+  match change {
+    :add_context(_) | :ask(_, _) => true
+    :record(fact) => match fact.relation {
+      :before => not leads_to(facts, fact.to, fact.from)
+      :same_as =>
+        not precedes(facts, fact.from, fact.to) and not precedes(facts, fact.to, fact.from)
+    }
+    :withdraw(fact) => facts.has(fact)
+    :separate(a, b) => are_one(facts, a, b) and not has_detour(facts, a, b)
+  }
+}
+
+// Whether a fact stands once an edit has been applied.
+pub spec fn stands_after(facts: Facts, change: Edit, fact: Fact) -> Bool {
+  match change {
+    :add_context(_) | :ask(_, _) => facts.has(fact)
+    :record(added) => facts.has(fact) or is_same_record(fact, added)
+    :withdraw(withdrawn) => facts.has(fact) and not is_same_record(fact, withdrawn)
+    :separate(a, b) => facts.has(fact) and not is_same_record(fact, equation(a, b))
+  }
+}
+
+spec fn is_same_record(a: Fact, b: Fact) -> Bool {
+  a == b or (b.relation == :same_as and a == equation(b.to, b.from))
+}
+
+// Whether an edit adds a context, if the sequence lacks it.
+pub spec fn is_introduced(change: Edit, context: Context) -> Bool {
+  match change {
+    :add_context(added) => context == added
+    :record(fact) => context == fact.from or context == fact.to
+    :withdraw(_) | :separate(_, _) | :ask(_, _) => false
+  }
+}
 
 pub table Mistake | message: Str {
   unknown_edit    | "expected 'A before B', 'A = B', 'withdraw A before B', 'withdraw A = B', 'separate A B', 'ask A before B' or 'context A'"

@@ -3,7 +3,8 @@
 // Applies a file of edits to an empty sequence, and prints the matrix.
 import cli
 import io
-import ./edits { Edit }
+import ./edits { Edit, is_allowed, is_introduced, stands_after }
+import ./strata/facts { Context, Fact }
 import ./strata/matrix
 import ./strata/sequence { Refusal, Sequence }
 import ./wording
@@ -44,6 +45,23 @@ fn read_edits(file: cli.File?) -> List<NumberedEdit>? {
 }
 
 fn apply(edit site: Sequence, change: Edit, edit answers: Text) fails Refusal {
+  claim succeeds == is_allowed((old site).facts, change)
+  claim if fails { identical(site, old site) }
+  claim if succeeds {
+    every fact: Fact {
+      site.facts.has(fact) == stands_after((old site).facts, change, fact)
+    }
+  }
+
+  claim if succeeds {
+    every context: Context {
+      site.contexts.has(context)
+        == ((old site).contexts.has(context) or is_introduced(change, context))
+    }
+  }
+
+  claim change is :ask(_, _) or answers == old answers
+
   match change {
     :add_context(context) => site.add_context(context)
     :record(fact) => match fact.relation {

@@ -1,7 +1,7 @@
 // These tests run the real main on a simulated machine.
 import random
 import server/scenarios { CommandResult, run_command, start_command }
-import ./strata/facts { Context, Fact, equation, observation }
+import ./strata/facts { equation, observation }
 
 fn with_tool(scene: fn()) {
   scenarios.run(main, autostart: false, files: [("in", "2 before 1\r\n3 before 2")], scene)
