@@ -43,11 +43,6 @@ pub fn of(sequence: Sequence) -> List<List<Context>> {
     }
 
     invariant every done in contexts[..at] { placed.has(done) }
-    invariant every j in 0..groups.size {
-      every i in 0..j {
-        groups[i][0] < groups[j][0] and every context in groups[i] { not groups[j].has(context) }
-      }
-    }
 
     if placed.has(first) { continue }
     group = group_of(sequence, first)
@@ -70,7 +65,6 @@ fn group_of(sequence: Sequence, context: Context) -> List<Context> {
   group = members.keys().sorted()
   proof loops.equality_is_an_equivalence(sequence.facts)
   prove every other: Context { group.has(other) == are_one(sequence.facts, context, other) }
-  prove group.has(context)
   prove is_rising(group)
   prove every member in group { sequence.contexts.has(member) }
   group
@@ -87,7 +81,6 @@ fn equated_to(facts: Facts, context: Context) -> Set<Context> {
     chains_stay_inside(facts, members, trail.facts, context, other)
   }
 
-  prove is_found_from(facts, members.keys(), context)
   prove every at in 0..members.size { are_one(facts, context, members.keys()[at]) } by {
     found_is_equated(facts, members.keys(), context, at)
   }
@@ -119,7 +112,6 @@ proof fn chains_stay_inside(
   decreases chain.size
 
   if chain.size > 0 {
-    prove facts.has(equation(from, chain[0].to))
     chains_stay_inside(facts, members, chain[1..], chain[0].to, to)
   }
 }

@@ -28,17 +28,13 @@ pub fn rows_of(links: Graph) -> List<Size> {
   earliest_first = links.reverse_toposort() catch _ { panic("a sequence has no loops") }
   var rows = List<Size>.filled(links.node_count, 1)
   for at, later in reverse earliest_first {
-    invariant rows.size == links.node_count
-    invariant every node in 0..rows.size { is_supported(links, rows, node) }
+    // A node's row only changes before its turn, so its links stay right after that.
     invariant every node in 0..rows.size {
       earliest_first[..at].has(u32(node)) or is_above_its_links(links, rows, node)
     }
 
     targets = links.successors(later)
-    prove every target in targets { earliest_first[..at].has(target) }
     for done, earlier in targets {
-      invariant rows.size == links.node_count
-      invariant every node in 0..rows.size { is_supported(links, rows, node) }
       invariant every node in 0..rows.size {
         earliest_first[..at].has(u32(node))
           or node == later
@@ -48,7 +44,6 @@ pub fn rows_of(links: Graph) -> List<Size> {
       invariant earliest_first[..at].has(later)
         or every target in targets[..done] { rows[later] < rows[target] }
 
-      prove has_link(links, later, earlier)
       rows[earlier] = max(rows[earlier], rows[later] + 1)
     }
   }
@@ -86,6 +81,7 @@ pub spec fn is_below(links: Graph, node: Int, target: Int) -> Bool {
   }
 }
 
+// There's a link, and no longer path implies it.
 pub spec fn is_essential(links: Graph, node: Int, target: Int) -> Bool {
   has_link(links, node, target) and not is_implied(links, node, target)
 }
@@ -113,12 +109,7 @@ pub fn essential_links(links: Graph) -> List<List<Int>> {
   claim every node, targets in result { lists_essential(links, node, targets, links.node_count) }
 
   var essential = List.filled(links.node_count, List<Int>())
-  for block in 0..links.node_count.ceil_div(64) {
-    invariant essential.size == links.node_count
-    invariant every node, targets in essential { lists_essential(links, node, targets, 64 * block) }
-
-    settle_block(links, 64 * block, edit essential)
-  }
+  for block in 0..links.node_count.ceil_div(64) { settle_block(links, 64 * block, edit essential) }
 
   essential
 }
@@ -134,7 +125,7 @@ fn settle_block(links: Graph, start: Size, edit essential: List<List<Int>>) {
   end = min(start + 64, links.node_count)
   var reaches = List.filled(end, u64(0))  // The nodes of the block that are below each node.
   for node in reverse 0..end {
-    invariant essential.size == links.node_count and reaches.size == end
+    // Links lead forward, so all that a node links to has its bits by now.
     invariant every done in node..end { marks_below(links, done, start, reaches[done]) }
     invariant every other, targets in essential {
       lists_essential(links, other, targets, if other < node { start } else { start + 64 })
@@ -143,14 +134,8 @@ fn settle_block(links: Graph, start: Size, edit essential: List<List<Int>>) {
     (direct, indirect) = links_into_block(links, node, start, reaches)
     reaches[node] = direct | indirect
     shown = direct & ~indirect
-    proof bits_combine(direct, indirect)
     prove marks_below(links, node, start, reaches[node])
-    prove every bit in 0..64 {
-      has_bit(shown, bit) == is_essential(links, node, start + bit)
-    }
-
     if shown != 0 { push_bits(edit essential[node], start, shown) }
-    prove lists_essential(links, node, essential[node], start + 64)
   }
 }
 
@@ -174,11 +159,6 @@ inline fn links_into_block(links: Graph, node: Size, start: Size, reaches: [u64]
 
   var direct: u64 = 0, indirect: u64 = 0
   targets = links.successors(node)
-  prove every next: Int {
-    has_link(links, node, next) == any target in targets { target == next }
-  }
-
-  proof zero_has_no_bits()
   for at, target in targets {
     invariant every bit in 0..64 {
       has_bit(direct, bit) == any next in targets[..at] { next == start + bit }
@@ -190,12 +170,8 @@ inline fn links_into_block(links: Graph, node: Size, start: Size, reaches: [u64]
 
     prove has_link(links, node, target)
     if target >= reaches.size { continue }
-    proof bits_combine(indirect, reaches[target])
     indirect |= reaches[target]
-    if target >= start {
-      proof set_bit_if(direct, target - start, true)
-      direct |= u64(1) << (target - start)
-    }
+    if target >= start { direct |= u64(1) << (target - start) }
   }
 
   (direct, indirect)
@@ -211,31 +187,13 @@ fn push_bits(edit numbers: List<Int>, start: Size, bits: u64) {
 
   var left = bits
   while left != 0 {
-    invariant is_rising(numbers)
     invariant every number in numbers { number < start + left.trailing_zeros() }
     invariant every number: Int {
       (numbers.has(number) or has_bit(left, number - start))
         == ((old numbers).has(number) or has_bit(bits, number - start))
     }
 
-    proof lowest_bit_is_cleared(left)
     numbers.push(start + left.trailing_zeros())
     left &= left - 1
   }
-}
-
-proof fn bits_combine(a: u64, b: u64) {
-  claim every bit in 0..64 { has_bit(a | b, bit) == (has_bit(a, bit) or has_bit(b, bit)) }
-  claim every bit in 0..64 {
-    has_bit(a & ~b, bit) == (has_bit(a, bit) and not has_bit(b, bit))
-  }
-}
-
-proof fn lowest_bit_is_cleared(bits: u64) {
-  require bits != 0
-
-  spec rest = bits & (bits -% 1)
-  spec lowest = bits.trailing_zeros()
-  claim lowest < rest.trailing_zeros()
-  claim every bit in 0..64 { has_bit(bits, bit) == (has_bit(rest, bit) or bit == lowest) }
 }

@@ -62,7 +62,6 @@ proof fn equations_are_symmetric(facts: Facts, chain: [Fact], a: Context, b: Con
   claim are_one(facts, b, a)
   decreases chain.size
 
-  chain_is_evidence(facts, chain, a, b)
   if chain.size > 0 {
     next = chain[0].to
     equations_are_symmetric(facts, chain[1..], next, b)
@@ -80,7 +79,6 @@ pub proof fn equations_join(facts: Facts, a: Context, b: Context, c: Context) {
     }
   } by {
     prove is_equating(facts, first.facts + second.facts, a, c)
-    chain_is_evidence(facts, first.facts + second.facts, a, c)
   }
 }
 

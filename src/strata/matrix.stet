@@ -102,17 +102,11 @@ pub fn of(sequence: Sequence) -> List<Deposit> {
   }
 
   prove every i in 0..deposits.size { has_right_links(sequence.facts, deposits, deposits[i]) } by {
-    prove every j in 0..deposits.size {
-      deposits[i].directly_after.has(deposits[j].name()) == shown[i].has(j)
-    }
-
-    prove every j in 0..deposits.size { shown[i].has(j) == is_essential(links, i, j) }
     prove every name in deposits[i].directly_after {
       any j in shown[i] { deposits[j].name() == name }
     }
   }
 
-  prove deposits.map(deposit => deposit.contexts) == groups
   proof direct_links_are_enough(sequence, deposits)
   deposits
 }
@@ -149,7 +143,6 @@ fn unlinked_deposits(sequence: Sequence) -> List<Deposit> {
 
   proof rows_follow_the_order(sequence, groups, links, rows)
   prove every i in 0..groups.size { deposits[i].name() == groups[i][0] }
-  prove has_right_rows(sequence.facts, deposits)
   deposits.sort_by_int(deposit => deposit.row)
   deposits
 }
@@ -202,10 +195,7 @@ fn nodes_before(facts: Facts, group: [Context], node_of: Map<Context, Int>) -> L
     }
 
     leaving = facts.leaving(context, :down)
-    spec before = nodes
     for done, fact in leaving {
-      invariant every node in nodes { has_observation_from(facts, node_of, node, group) }
-      invariant every node in before { nodes.has(node) }
       invariant every other in leaving[..done] {
         if other.relation == :before { node_of.get(other.from) is some(node) and nodes.has(node) }
       }

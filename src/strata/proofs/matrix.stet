@@ -187,7 +187,6 @@ proof fn links_lead_down_the_rows(sequence: Sequence, deposits: [Deposit], links
     if has_link(links, later, earlier) { later < earlier < links.node_count }
   } by {
     links_are_real(sequence, groups, links, later, earlier)
-    prove precedes(sequence.facts, deposits[earlier].name(), deposits[later].name())
   }
 }
 
@@ -259,7 +258,6 @@ proof fn order_is_in_graph(
       is_below(links, node_with(groups, b), node_with(groups, a))
     }
   } by {
-    prove sequence.facts.has(trail.facts[0])
     chains_are_paths(sequence, groups, links, trail.facts, a, b)
   }
 }

@@ -25,7 +25,6 @@ proof fn names_stand_for_members(
   claim precedes(facts, other, member) == precedes(facts, other, name)
 
   loops.equality_is_an_equivalence(facts)
-  prove deposits.map(deposit => deposit.contexts)[at] == deposits[at].contexts
   prove are_one(facts, name, member) and are_one(facts, member, name)
   loops.order_is_transitive(facts, name, member, other)
   loops.order_is_transitive(facts, member, name, other)
@@ -72,7 +71,6 @@ proof fn no_order_is_lost(sequence: Sequence, deposits: [Deposit], later: Int, e
   facts = sequence.facts
   groups = deposits.map(deposit => deposit.contexts)
   (first, last) = (deposits[earlier].name(), deposits[later].name())
-  prove later < earlier
   prove every between: Context {
     if precedes(facts, first, between) and precedes(facts, between, last) {
       can_follow(deposits, later, earlier)
@@ -80,9 +78,10 @@ proof fn no_order_is_lost(sequence: Sequence, deposits: [Deposit], later: Int, e
   } by {
     prove sequence.contexts.has(between)
     middle = node_with(groups, between)
-    prove 0 <= middle < deposits.size and deposits[middle].contexts.has(between)
     names_stand_for_members(sequence, deposits, middle, between, first)
     names_stand_for_members(sequence, deposits, middle, between, last)
+
+    // Its row lies between theirs, so the recursion ends.
     prove later < middle < earlier
     no_order_is_lost(sequence, deposits, later, middle)
     no_order_is_lost(sequence, deposits, middle, earlier)
