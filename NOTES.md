@@ -18,6 +18,9 @@
 5. One context is earlier than another just when the records that stand today say so. So after a
    separation, the two are apart, and no order is left that depended on their being equal.
 6. The matrix shows every link that can't be inferred from others, and no other link.
+7. Each context is in just one deposit of the matrix, with those that it's equated to, and in a row
+   below all that's later.
+8. An accepted change adds only the contexts that it names.
 
 ## Other rules
 - A context exists from the first accepted change that names it, and stays when its records are
@@ -28,4 +31,6 @@
   separating two contexts that aren't equated.
 - Equating a context with itself is accepted, and changes no order. Separating it from itself is
   refused.
+- A chain that explains a refusal or an answer is a shortest one. If several tie, it may be any of
+  them.
 - A context that was never named is neither earlier nor later than any other.

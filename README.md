@@ -73,31 +73,53 @@ fn main() {
 
 ## What's proved
 
-These hold for every sequence and every call of the library that returns.
+These hold for every sequence, and for every call that returns.
 [chains.stet](src/strata/chains.stet) defines "earlier" and "equated" for the proofs.
+
+Changes and questions, in [sequence.stet](src/strata/sequence.stet):
 
 - No context is ever earlier than itself.
 - An observation or an equation is refused just when the records already show the opposite: that the
   later context is earlier than the other or equal to it, or that one of the two to be equated is
   earlier. The refusal holds an unbroken chain of standing records that shows it.
+- A separation is accepted just when the two contexts are equated, and wouldn't be without their own
+  equation. After it they aren't equated, directly or through others. A refusal either says that they
+  aren't equated, or holds the other equations that join them.
+- A withdrawal is refused just when its record doesn't stand.
 - A refused change leaves the sequence exactly as it was.
 - An accepted change adds or removes only the record that it names, and adds only the contexts that
   it names. No context is ever lost.
-- `is_earlier` and `are_equated` say yes just when a chain of the records that stand says so. So no
-  order outlives the observation or the equation that it depended on.
-- A separation is accepted just when the two contexts are equated and no other equations join them.
-  Otherwise the refusal says which of those is wrong, and holds any such equations.
-- Each chain in a refusal, or from `why_earlier`, is a shortest one that shows what it does.
-- After a separation, the two contexts aren't equated, directly or through others.
-- In the matrix, each context is in just one deposit, with those that it's equated to and no others.
-- Each deposit is in a row below all that's later, and no lower than that makes it.
-- The matrix links two deposits just when one is earlier than the other with nothing between them.
+- `is_earlier`, `why_earlier` and `are_equated` say yes just when a chain of the records that stand
+  says so. So no order outlives the observation or the equation that it depended on.
+- Where a refusal or `why_earlier` gives a chain, no shorter one shows the same.
+
+The matrix that `matrix.of` returns, in [matrix.stet](src/strata/matrix.stet):
+
+- Each context is in just one deposit, with those that it's equated to and no others.
+- Each deposit is in a row below all that's later, and no lower than that makes it. Deposits are
+  listed by row, and then by their lowest numbers.
+- Two deposits are linked just when one is earlier than the other with nothing between them, and
+  each link is listed once.
 - Following those links gives exactly the order of any two contexts, so hiding a link loses nothing.
+
+The command, in [main.stet](src/main.stet):
+
+- Once a line has been read as an edit, it's accepted or refused by the rules above, and changes just
+  the records and contexts that it names.
+
+The proofs rely on the claims of Stet's standard library and its graph package.
 
 ## What's only tested
 
-- That calls end without a panic.
-- The command: reading the file, applying its lines, and what it prints.
+- That calls end, and without a panic. A few assumptions are checked as the code runs, such as that
+  the matrix has no loop and that no number overflows. Scripts try up to 100,000 contexts.
+- The rest of the command: reading each line, taking the lines in turn, what it prints, and its exit
+  code. It's run on generated files, and its answers, refusals and matrix are compared in full with
+  what the library returns for the same calls. Input or output that fails has only fixed examples.
+
+The library is also compared with a slow model after every step of generated edits, and its matrix on
+sequences of up to 170 contexts. That checks the proofs' definitions against a second reading of the
+spec.
 
 ## Speed
 
