@@ -16,6 +16,13 @@ test "the edits come from a file or from standard input" with scenarios {
   })
 }
 
+test "a comment ends at a carriage return" with scenarios {
+  with_tool(() => {
+    expect run_command("", input: "# Trench 1\r2 before 1 # the floor\r3 before 2\r")
+      == CommandResult { stdout: "row 1\n  1 after 2\nrow 2\n  2 after 3\nrow 3\n  3\n" }
+  })
+}
+
 test "a question is answered from the lines above it" with scenarios {
   input = """
     12 before 11
