@@ -111,17 +111,24 @@ test "a reader that goes away ends the tool with 141" with scenarios {
 // The tests below write a file of edits, and make the same calls on the library themselves. They
 // spell the lines and the output afresh, and use nothing from edits.stet or wording.stet.
 type Verb = add | observe | equate | withdraw_observation | withdraw_equation | separate | ask
-type Layout = plain | padded | commented | after_comment | windows
+type Layout = plain | padded | commented | after_comment
+
+table Ending | characters: Str {
+  lf         | "\n"
+  cr_lf      | "\r\n"
+  cr         | "\r"
+}
 
 // Few enough that lines often meet, and in another order as text than as numbers.
 const numbers: List<Context> = [0, 2, 9, 10, 100, 9_223_372_036_854_775_807]
 
 type Pick = Int where 0 <= it < 6
-data Line { verb: Verb, a: Pick, b: Pick, layout: Layout }
+data Line { verb: Verb, a: Pick, b: Pick, layout: Layout, ending: Ending }
 
 // A file, and what the library said about each of its lines.
 data Transcript {
   file: Text = "",
+  line_count: Int = 0,
   site: Sequence = Sequence.new(),
   answers: Text = "",
   refusals: Text = "",
@@ -139,14 +146,16 @@ fn Line.text(self) -> Text {
     :ask => "ask {a} before {b}"
   }
 
+  end = @ending.characters
   match @layout {
-    :plain => "{words}\n"
-    :padded => "\t{words.replace(" ", " \t ")} \n"
-    :commented => "{words}# 2 before 9\n"
-    :after_comment => "# 9 = 10\n\n{words}\n"
-    :windows => "{words}\r\n"
+    :plain => "{words}{end}"
+    :padded => "\t{words.replace(" ", " \t ")} {end}"
+    :commented => "{words}# 2 before 9{end}"
+    :after_comment => "# 9 = 10{end}{end}{words}{end}"
   }
 }
+
+fn Line.line_count(self) -> Int { @text().count(@ending.characters) }
 
 fn listed(chain: [Fact]) -> Text {
   chain
@@ -156,6 +165,7 @@ fn listed(chain: [Fact]) -> Text {
 
 fn Transcript.add(edit self, line: Line) {
   @file.add(line.text())
+  @line_count += line.line_count()
   (a, b) = (numbers[line.a], numbers[line.b])
   {
     match line.verb {
@@ -181,7 +191,7 @@ fn Transcript.add(edit self, line: Line) {
       :not_recorded => "that isn't recorded"
     }
 
-    @refusals.add("harris: line {@file.count("\n")} is refused: {reason}\n")
+    @refusals.add("harris: line {@line_count} is refused: {reason}\n")
   }
 }
 
@@ -219,7 +229,9 @@ test "a long file prints what the library returns for its lines" (seed: u64) wit
   for _ in 0..150 {
     verb = Verb.all[rng.below(Verb.all.size)]
     layout = Layout.all[rng.below(Layout.all.size)]
-    transcript.add(Line { verb, a: rng.below(numbers.size), b: rng.below(numbers.size), layout })
+    ending = Ending.all[rng.below(Ending.all.size)]
+    (a, b) = (rng.below(numbers.size), rng.below(numbers.size))
+    transcript.add(Line { verb, a, b, layout, ending })
   }
 
   with_tool(() => {
@@ -231,8 +243,8 @@ test "one mistake anywhere in a file stops all of it" (above: List<Line>, below:
     with scenarios {
   start = above.map(line => line.text()).join("")
   input = start + "12a before 2\n" + below.map(line => line.text()).join("")
-  stderr =
-    "harris: line {start.count("\n") + 1}: a context's number has to be made of digits alone\n"
+  line_number = above.sum(line => line.line_count()) + 1
+  stderr = "harris: line {line_number}: a context's number has to be made of digits alone\n"
   with_tool(() => {
     expect run_command("", input: input) == CommandResult { exit_code: 2, stderr }
   })
