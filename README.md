@@ -28,6 +28,7 @@ error:
     harris: line 12 is refused: it contradicts 12 before 11, 11 = 22, 22 before 21
 
 With no file, the command reads standard input. Words are separated by spaces, and `#` begins a comment.
+A line ends with LF, CR LF or CR.
 
 | Line | Meaning |
 |-|-|

@@ -30,15 +30,18 @@ data NumberedEdit { line_number: Int, change: Edit }
 // would change what the lines after it mean.
 fn read_edits(file: cli.File?) -> List<NumberedEdit>? {
   var parsed = List<NumberedEdit>(), line_number = 0, has_mistakes = false
-  io.reader_or_stdin(file?.path()).each_line(line => {
-    line_number += 1
-    found = edits.parse(line) catch mistake {
-      io.print_error("harris: line {line_number}: {mistake.message}")
-      has_mistakes = true
-      return
-    }
+  io.reader_or_stdin(file?.path()).each_line(lines => {
+    // The reader splits at LF and CR LF. A CR alone ends a line too, and so ends its comment.
+    for line in lines.split('\r') {
+      line_number += 1
+      found = edits.parse(line) catch mistake {
+        io.print_error("harris: line {line_number}: {mistake.message}")
+        has_mistakes = true
+        continue
+      }
 
-    if found is some(change) { parsed.push(NumberedEdit { line_number, change }) }
+      if found is some(change) { parsed.push(NumberedEdit { line_number, change }) }
+    }
   })
 
   if has_mistakes { none } else { parsed }
