@@ -39,3 +39,15 @@ awk 'BEGIN { srand(1) } { print rand(), $0 }' in_order | sort -n | cut -d ' ' -f
 "$PROGRAM" in_order > expected
 "$PROGRAM" shuffled > out
 cmp expected out
+
+# A thin layer is found between each two that are known, in the order of digging. That needs about a
+# second, so the limit on processor time is only reached if each find moves much of the sequence.
+awk -v n=$count 'BEGIN {
+  for (i = 0; i < n; i += 2) print i + 2, "before", i
+  for (i = 0; i < n; i += 2) { print i + 1, "before", i; print i + 2, "before", i + 1 }
+}' > refined
+awk -v n=$count 'BEGIN {
+  for (i = 0; i <= n; i++) { print "row", i + 1; print "  " i (i < n ? " after " i + 1 : "") }
+}' > expected
+(ulimit -t 30; "$PROGRAM" refined > out)
+cmp expected out
