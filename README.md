@@ -125,5 +125,9 @@ spec.
 ## Speed
 
 An edit is quickest at the top or the bottom of what's known, so the order of a very large file
-matters. With three observations for each context, 30,000 contexts took 0.2 s in the order of digging
-and 2 s shuffled. 100,000 took 1.5 s and 27 s. A question or a refusal may search the whole sequence.
+matters. With three observations for each of 100,000 contexts, a file took 1 s in the order of
+digging, and up to 5 s shuffled.
+
+Any one call may still go through the whole sequence. On 30,000 contexts, a question took up to 4 ms,
+and so did an edit that reversed the order of the site's two halves. The matrix's time grows with the
+square of the size, and a million contexts took 75 s.

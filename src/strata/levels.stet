@@ -4,8 +4,18 @@
 import ./chains { leads_to }
 import ./facts { Context, Direction, Fact, Facts }
 import ./loops
+import ./rising { is_rising }
 
-pub type Levels { heights: Map<Context, Int> }
+// The room that spreading leaves between two heights, for contexts that are found there later.
+const spacing = 1_000_000
+
+// Spreading waits for this much work for each context, so that it costs less than the moves did.
+const work_before_spreading = 8
+
+pub type Levels {
+  heights: Map<Context, Int>,
+  work: Int = 0,  // What moves have cost since the heights were last spread out.
+}
 
 pub fn Levels.new() -> Levels { Levels { heights: Map() } }
 
@@ -67,6 +77,43 @@ pub fn Levels.make_room(edit self, facts: Facts, added: Fact) -> Bool {
       down.step(self, facts)
     }
   }
+}
+
+// Moves leave contexts packed together, and then one more among them has to shift all that's above
+// or below it. So once moves have become costly, this opens a gap between every two heights.
+pub fn Levels.spread_if_crowded(edit self) {
+  claim every a: Context, b: Context {
+    (@height(a) < @height(b)) == ((old self).height(a) < (old self).height(b))
+  }
+
+  if @work <= work_before_spreading * @heights.size { return }
+  used = @heights_in_use()
+  zero = rank(used, 0)  // This stays at 0, with the contexts that have never moved.
+  var spread = Map<Context, Int>()
+  for context, height in @heights { spread[context] = (rank(used, height) - zero) * spacing }
+  @heights = spread
+  @work = 0
+  prove every context: Context {
+    @height(context) == (rank(used, (old self).height(context)) - zero) * spacing
+  }
+}
+
+fn Levels.heights_in_use(self) -> List<Int> {
+  claim is_rising(result)
+  claim every context: Context { result.has(@height(context)) }
+
+  var used = @heights.values()
+  used.push(0)
+  used.sort()
+  used.dedup()
+  used
+}
+
+fn rank(heights: [Int], height: Int) -> Int {
+  proved require is_rising(heights) and heights.has(height)
+  claim 0 <= result < heights.size and heights[result] == height
+
+  heights.partition_point(other => other < height)
 }
 
 // A plan to push one end of a new fact away from the other, along with all that's in its way.
@@ -134,6 +181,7 @@ fn Levels.move(edit self, push: Push) {
         + if push.direction == :up { push.distance(context) } else { -push.distance(context) }
   }
 
+  @work += push.work
   for context, distance in push.distances {
     @heights[context] = @height(context) + if push.direction == :up { distance } else { -distance }
   }

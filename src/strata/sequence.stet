@@ -77,6 +77,7 @@ pub fn Sequence.observe(edit self, earlier: Context, later: Context) fails Refus
   proof loops.later_is_higher(@levels, @facts)
   @contexts.extend([earlier, later])
   @facts.add(observation(earlier, later))
+  @levels.spread_if_crowded()
   proof loops.later_is_higher(@levels, @facts)
 }
 
@@ -108,6 +109,7 @@ pub fn Sequence.equate(edit self, a: Context, b: Context) fails Refusal {
   @contexts.extend([a, b])
   @facts.add(equation(a, b))
   @facts.add(equation(b, a))
+  @levels.spread_if_crowded()
   proof loops.later_is_higher(@levels, @facts)
 }
 
