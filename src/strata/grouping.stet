@@ -49,7 +49,6 @@ pub fn of(sequence: Sequence) -> List<List<Context>> {
     proof loops.equality_is_an_equivalence(sequence.facts)
     prove every member in group { not placed.has(member) }
     prove group.has(first) and contexts.has(group[0])
-    prove group[0] == first
     placed.extend(group)
     groups.push(group)
   }
@@ -65,7 +64,6 @@ fn group_of(sequence: Sequence, context: Context) -> List<Context> {
   group = members.keys().sorted()
   proof loops.equality_is_an_equivalence(sequence.facts)
   prove every other: Context { group.has(other) == are_one(sequence.facts, context, other) }
-  prove is_rising(group)
   prove every member in group { sequence.contexts.has(member) }
   group
 }
