@@ -41,7 +41,7 @@ A line ends with LF, CR LF or CR.
 
 It exits with 0 if every edit was applied, and with 1 if some were refused and the rest applied. If
 the input can't be read or a line isn't an edit, it applies nothing and exits with 2. It exits with 3
-if the output can't be written.
+if the output can't be written, or quietly with 141 if a pipe's reader goes away.
 
 ## The library
 
@@ -114,6 +114,7 @@ The proofs rely on the claims of Stet's standard library and its graph package.
 
 - That calls end, and without a panic. A few assumptions are checked as the code runs, such as that
   the matrix has no loop and that no number overflows. Scripts try up to 100,000 contexts.
+- That edits stay quick on deep sites, recorded in several orders. Questions have no test of speed.
 - The rest of the command: reading each line, taking the lines in turn, what it prints, and its exit
   code. It's run on generated files, and its answers, refusals and matrix are compared in full with
   what the library returns for the same calls. Input or output that fails has only fixed examples.
@@ -128,6 +129,6 @@ An edit is quickest at the top or the bottom of what's known, so the order of a 
 matters. With three observations for each of 100,000 contexts, a file took 1 s in the order of
 digging, and up to 5 s shuffled.
 
-Any one call may still go through the whole sequence. On 30,000 contexts, a question took up to 4 ms,
-and so did an edit that reversed the order of the site's two halves. The matrix's time grows with the
-square of the size, and a million contexts took 75 s.
+Any one call may still go through the whole sequence. On 30,000 contexts, a far-reaching question
+took about 4 ms, and so did an edit that reversed the order of the site's two halves. The matrix's
+time grows with the square of the size, and a million contexts took 75 s.
