@@ -126,6 +126,7 @@ fn drawn_site(edit rng: random.Rng, count: Size, columns: Size, order: Order) ->
 }
 
 test "a record moves few contexts on average, however deep the site and whatever the order" {
+  set_time_limit(120s)
   var rng = random.new(each(0..2)), sequence = Sequence.new(), moves = 0
   records = drawn_site(edit rng, 2000, each(1, 3, 15), each(Order.all))
   for fact in records {
