@@ -1,12 +1,7 @@
 # Notes
 
 ## Open questions about the spec
-- **What should separating A from C do while A = B and B = C stand?** We refuse, and give back those
-  equations, since only the excavator knows which of them is wrong. Withdrawing a single equation is
-  always allowed, so a ring of them can be undone.
-- **Is a context's number always a whole number?** We assume so. "12a" and "B/12" are refused, and
-  007 is context 7.
-- **Is an observation that's made twice one record or two?** We keep one, so one withdrawal removes it.
+None.
 
 ## Rules that must always hold
 1. No context is ever earlier than itself.
@@ -14,23 +9,34 @@
    records that it contradicts.
 3. A refused change leaves everything as it was.
 4. Nothing that I recorded is lost or altered until I withdraw it, whatever is hidden, equated or
-   separated meanwhile.
+   separated meanwhile. So a date stays on its own context, even while a tighter one hides it.
 5. One context is earlier than another just when the records that stand today say so. So after a
-   separation, the two are apart, and no order is left that depended on their being equal.
+   separation, the two are apart, and no order is left that depended on their being equal. Dates
+   never create order.
 6. The matrix shows every link that can't be inferred from others, and no other link.
 7. Each context is in just one deposit of the matrix, with those that it's equated to, and in a row
    below all that's later.
 8. An accepted change adds only the contexts that it names.
+9. No context's from bound is ever greater than its by bound, and a change is refused over dates only
+   if it would make one so.
+10. Every bound shown is exactly what the records standing now give, and its evidence is made of those
+    records.
 
 ## Other rules
+- A context's number is a whole number. "12a" and "B/12" are refused, and 007 is context 7.
+- A year may have leading zeros, and -0 is the year 0. "+350" is a bad line.
+- A record that's made twice, dates included, is one record, so one withdrawal removes it.
+- Separating two contexts is refused while other equations join them. Withdrawing a single equation is
+  always allowed, so a ring of them can be undone.
 - A context exists from the first accepted change that names it, and stays when its records are
   withdrawn.
 - An observation or an equation that already follows from others is still recorded, and stands when
   those are withdrawn.
 - Withdrawing something that isn't recorded is refused, even if it follows from other records. So is
-  separating two contexts that aren't equated.
+  separating two contexts that aren't equated, and withdrawing a date from any context but its own.
 - Equating a context with itself is accepted, and changes no order. Separating it from itself is
   refused.
 - A chain that explains a refusal or an answer is a shortest one. If several tie, it may be any of
   them.
 - A context that was never named is neither earlier nor later than any other.
+- A change that would both make a loop and contradict dates is refused as a loop.
