@@ -1,4 +1,4 @@
-// Finds the shortest chain of facts between two contexts.
+// Finds the shortest chain of facts between two contexts, or from one to the nearest of several.
 import ./chains { Trail, is_chain }
 import ./facts { Context, Direction, Fact, Facts, equation }
 
@@ -74,6 +74,35 @@ pub fn find_chain(facts: Facts, scope: Scope, from: Context, to: Context) -> Lis
       down.step(facts, scope)
     }
   }
+}
+
+// The nearest goal that's above or below the origin, or level with it, and a shortest chain between
+// the two, earliest first.
+pub fn find_nearest(
+  facts: Facts,
+  origin: Context,
+  direction: Direction,
+  is_goal: fn(Context) -> Bool,
+) -> (Context, List<Fact>)? {
+  var search = Search.new(origin, direction)
+  while not search.is_over() {
+    next = search.reached_by.key_at(search.visited)
+    if is_goal(next) {
+      way = search.way_back(next, facts, :everything)
+      return (next, if direction == :up { way.reversed() } else { way })
+    }
+
+    search.step(facts, :everything)
+  }
+
+  none
+}
+
+// The origin, and every context that facts lead to from there.
+pub fn reachable(facts: Facts, origin: Context, direction: Direction) -> Set<Context> {
+  var search = Search.new(origin, direction)
+  while not search.is_over() { search.step(facts, :everything) }
+  Set.of(search.reached_by.keys())
 }
 
 // A breadth-first search that's taken one context at a time.

@@ -3,10 +3,12 @@
 // A Sequence stores what the excavators recorded. Every order is worked out from those facts
 // when it's asked for, so nothing that was inferred can outlive the facts behind it. Its levels
 // only make it quick to see that a new fact fits.
+import ./bounds { find_bound }
 import ./chains {
   are_one, has_detour, has_equations_both_ways, has_no_loop, is_shortest_chain, is_shortest_detour,
   is_shortest_ordering, leads_to, precedes,
 }
+import ./dates { Bound, Date, Side }
 import ./facts { Context, Fact, Facts, equation, observation }
 import ./levels { Levels }
 import ./loops
@@ -22,7 +24,12 @@ pub type Refusal =
   | still_equated(List<Fact>)
   | not_recorded
 
-pub type Sequence { pub readonly contexts: Set<Context>, pub readonly facts: Facts, levels: Levels }
+pub type Sequence {
+  pub readonly contexts: Set<Context>,
+  pub readonly facts: Facts,
+  pub readonly dates: Set<Date>,
+  levels: Levels,
+}
   // No context is ever earlier than itself.
   claim has_no_loop(@facts)
   claim has_equations_both_ways(@facts)
@@ -44,7 +51,7 @@ spec fn adds_just(before: Set<Context>, after: Set<Context>, named: [Context]) -
 pub fn Sequence.new() -> Sequence {
   claim result.contexts.is_empty()
 
-  Sequence { contexts: Set(), facts: Facts.new(), levels: Levels.new() }
+  Sequence { contexts: Set(), facts: Facts.new(), dates: Set(), levels: Levels.new() }
 }
 
 // Only needed for a context that nothing is known about yet. Other changes add those that they
@@ -154,6 +161,24 @@ pub fn Sequence.separate(edit self, a: Context, b: Context) fails Refusal {
 
   proof loops.chain_is_evidence(@facts, [equation(a, b)], a, b)
   @withdraw(equation(a, b))
+}
+
+// Records a date, even if a tighter one hides it.
+pub fn Sequence.add_date(edit self, date: Date) {
+  @contexts.add(date.context)
+  @dates.add(date)
+}
+
+// Takes back one date, which has to stand on that very context.
+pub fn Sequence.withdraw_date(edit self, date: Date) fails Refusal {
+  if not @dates.has(date) { fail :not_recorded }
+  @dates.swap_remove(date)
+}
+
+// The tightest date that bears on one side of a context, with a shortest chain that any date of
+// that year has. It's none if no date bears on that side.
+pub fn Sequence.bound(self, context: Context, side: Side) -> Bound? {
+  find_bound(@facts, @dates, context, side)
 }
 
 pub fn Sequence.is_earlier(self, earlier: Context, later: Context) -> Bool {

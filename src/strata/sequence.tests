@@ -1,4 +1,5 @@
 import random
+import ./dates { formed_by, formed_from }
 
 fn observed(pairs: [(Context, Context)]) -> Sequence {
   var sequence = Sequence.new()
@@ -99,6 +100,45 @@ test "only two contexts that are equated can be separated" {
   expect sequence.separate(2, 1) fails :not_recorded
   sequence.equate(1, 1)
   expect sequence.separate(1, 1) fails :still_equated([])
+}
+
+test "a from date bears on all that's later, and a by date on all that's earlier" {
+  var sequence = observed([(12, 11), (22, 21)])
+  sequence.equate(22, 11)
+  sequence.add_date(formed_from(12, 350))
+  sequence.add_date(formed_by(21, 410))
+  expect sequence.bound(22, :from)
+    == Bound { date: formed_from(12, 350), chain: [observation(12, 11), equation(11, 22)] }
+  expect sequence.bound(11, :by)
+    == Bound { date: formed_by(21, 410), chain: [equation(11, 22), observation(22, 21)] }
+  expect sequence.bound(12, :from) == Bound { date: formed_from(12, 350), chain: [] }
+
+  sequence.separate(11, 22)
+  expect sequence.bound(22, :from) is none and sequence.bound(11, :by) is none
+}
+
+test "the tightest date sets a bound, and the nearest of those is its evidence" {
+  var sequence = observed([(4, 3), (3, 2), (2, 1), (3, 1)])
+  for (context, year) in [(4, 70), (3, 70), (1, 10)] {
+    sequence.add_date(formed_from(context, year))
+  }
+
+  expect sequence.bound(1, :from) == Bound { date: formed_from(3, 70), chain: [observation(3, 1)] }
+  sequence.withdraw_date(formed_from(3, 70))
+  expect sequence.bound(1, :from)?.date == formed_from(4, 70)
+  sequence.withdraw(observation(4, 3))
+  expect sequence.bound(1, :from)?.date == formed_from(1, 10) and sequence.bound(2, :from) is none
+}
+
+test "a date adds its context, and can only be withdrawn from there" {
+  var sequence = Sequence.new()
+  sequence.add_date(formed_from(1, -43))
+  expect sequence.contexts == Set.of([1])
+  sequence.equate(1, 2)
+  before = sequence
+  other = each(formed_from(2, -43), formed_by(1, -43), formed_from(1, 43))
+  expect sequence.withdraw_date(other) fails :not_recorded
+  expect sequence == before
 }
 
 // An edit's time goes on the contexts that it moves, so the test below counts those.

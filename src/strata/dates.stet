@@ -1,0 +1,34 @@
+// The dates that finds give to contexts, and the bounds that follow from them.
+import ./facts { Context, Direction, Fact }
+
+// Negative for BC.
+pub type Year = Int where -9_999_999 <= it <= 9_999_999
+
+// Whether a context was formed in a year or later, or in a year or earlier.
+pub type Side = from | by
+
+pub data Date { context: Context, side: Side, year: Year }
+
+pub fn formed_from(context: Context, year: Year) -> Date { Date { context, side: :from, year } }
+
+pub fn formed_by(context: Context, year: Year) -> Date { Date { context, side: :by, year } }
+
+// A context's bound is the year of this date. The chain joins the two contexts, earliest first, and
+// is empty if the date is on the context itself.
+pub data Bound { date: Date, chain: List<Fact> }
+
+// The way to the dates that set a bound.
+pub fn Side.toward_dates(self) -> Direction {
+  match self {
+    :from => :down
+    :by => :up
+  }
+}
+
+// Greater for a year that says more.
+pub fn Side.tightness(self, year: Year) -> Int {
+  match self {
+    :from => year
+    :by => -year
+  }
+}
