@@ -1,5 +1,6 @@
 // The lines of an edit file, and what each has to do to a sequence. README.md describes the format.
 import ./strata/chains { are_one, has_detour, leads_to, precedes }
+import ./strata/dates { Date }
 import ./strata/facts { Context, Fact, Facts, equation, observation }
 
 pub type Edit =
@@ -87,3 +88,5 @@ pub fn spell(fact: Fact) -> Text {
     :same_as => "{fact.from} = {fact.to}"
   }
 }
+
+pub fn spell_date(date: Date) -> Text { "date {date.context} {date.side.name} {date.year}" }

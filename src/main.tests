@@ -185,6 +185,7 @@ fn Transcript.add(edit self, line: Line) {
     reason = match refusal {
       :contradicts(_) if a == b => "a context can't be before itself"
       :contradicts(chain) => "it contradicts {listed(chain)}"
+      :contradicts_bound(_) | :contradicts_bounds(_, _) => panic("these files have no dates")
       :still_equated(_) if a == b => "a context can't be separated from itself"
       :still_equated(chain) => "they'd still be equated by {listed(chain)}"
       :not_recorded if line.verb == :separate => "they aren't equated"

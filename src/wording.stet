@@ -1,10 +1,22 @@
 // How the command words its answers, its refusals and the matrix.
-import ./edits { Edit, spell }
+import ./edits { Edit, spell, spell_date }
+import ./strata/dates { Bound }
 import ./strata/facts { Context, Fact }
 import ./strata/matrix { Deposit }
 import ./strata/sequence { Refusal }
 
 fn chain_text(chain: [Fact]) -> Text { chain.map(spell).join(", ") }
+
+// It reads earliest first, so a from date begins it and a by date ends it.
+fn evidence_text(bound: Bound) -> Text {
+  var records = bound.chain.map(spell)
+  match bound.date.side {
+    :from => records.insert(0, spell_date(bound.date))
+    :by => records.push(spell_date(bound.date))
+  }
+
+  records.join(", ")
+}
 
 fn numbers(contexts: [Context], separator: Str) -> Text {
   contexts.map(context => "{context}").join(separator)
@@ -19,6 +31,8 @@ pub fn refusal(refused: Edit, why: Refusal) -> Text {
   match why {
     :contradicts([]) => "a context can't be before itself"
     :contradicts(chain) => "it contradicts {chain_text(chain)}"
+    :contradicts_bound(bound) => "it contradicts {evidence_text(bound)}"
+    :contradicts_bounds(from, by) => "it contradicts {evidence_text(from)}, {evidence_text(by)}"
     :still_equated([]) => "a context can't be separated from itself"
     :still_equated(chain) => "they'd still be equated by {chain_text(chain)}"
     :not_recorded if refused is :separate(_, _) => "they aren't equated"

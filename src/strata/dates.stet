@@ -17,6 +17,13 @@ pub fn formed_by(context: Context, year: Year) -> Date { Date { context, side: :
 // is empty if the date is on the context itself.
 pub data Bound { date: Date, chain: List<Fact> }
 
+pub fn Side.opposite(self) -> Side {
+  match self {
+    :from => :by
+    :by => :from
+  }
+}
+
 // The way to the dates that set a bound.
 pub fn Side.toward_dates(self) -> Direction {
   match self {
@@ -31,4 +38,9 @@ pub fn Side.tightness(self, year: Year) -> Int {
     :from => year
     :by => -year
   }
+}
+
+// Whether the date leaves no year for a context whose bound on the other side is `opposite`.
+pub fn Date.rules_out(self, opposite: Year) -> Bool {
+  @side.tightness(@year) > @side.tightness(opposite)
 }

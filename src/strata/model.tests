@@ -1,5 +1,7 @@
-// Compares the library with a slow model that's written from SPEC.md and calls none of its code.
+// Compares the library with a slow model that's written from SPEC.md and the rules for dates, and
+// calls none of its code.
 import random
+import ./dates { Bound, Date, Side }
 import ./facts { Fact, equation, observation }
 import ./matrix { Deposit }
 import ./sequence { Sequence }
@@ -13,6 +15,7 @@ data Model {
   contexts: Set<Int> = Set(),
   observations: Set<Pair> = Set(),
   equations: Set<Pair> = Set(),
+  dates: Set<Date> = Set(),
 }
 
 fn closed(count: Size, is_linked: fn(Int, Int) -> Bool) -> Table {
@@ -39,6 +42,26 @@ fn Model.earlier(self) -> Table {
 fn Model.has_loop(self) -> Bool {
   earlier = @earlier()
   @contexts.any(context => earlier[context][context])
+}
+
+// Each context's greatest from year or least by year.
+fn Model.bounds(self, side: Side) -> List<Int?> {
+  equal = @equal()
+  earlier = @earlier()
+  List.filled_by(@count, context => {
+    years = @dates.filter_map(date => {
+      at = date.context
+      is_beyond = if side == :from { earlier[at][context] } else { earlier[context][at] }
+      if date.side == side and (equal[at][context] or is_beyond) { Int(date.year) } else { none }
+    })
+
+    if side == :from { years.max() } else { years.min() }
+  })
+}
+
+fn Model.has_impossible_bounds(self) -> Bool {
+  (froms, bys) = (@bounds(:from), @bounds(:by))
+  @contexts.any(context => froms[context] is some(from) and bys[context] is some(by) and from > by)
 }
 
 // Peels off one row at a time: the deposits that nothing which remains is later than.
@@ -93,16 +116,53 @@ fn Model.distance(self, from: Int, to: Int, is_linked: fn(Int, Int) -> Bool) -> 
   none
 }
 
-fn Model.is_shortest_chain(self, chain: [Fact], from: Int, to: Int) -> Bool {
-  @is_chain(chain, from, to)
-    and @distance(from, to, (a, b) => @observations.has((a, b)) or @equations.has((a, b)))
-      == chain.size
+fn Model.fewest_facts(self, from: Int, to: Int) -> Int? {
+  @distance(from, to, (a, b) => @observations.has((a, b)) or @equations.has((a, b)))
 }
 
-type Change = add | observe | equate | withdraw_observation | withdraw_equation | separate
+fn Model.is_shortest_chain(self, chain: [Fact], from: Int, to: Int) -> Bool {
+  @is_chain(chain, from, to) and @fewest_facts(from, to) == chain.size
+}
 
-// The model after a change, or none if the change should be refused.
-fn Model.after(self, change: Change, a: Int, b: Int) -> Model? {
+fn Model.is_evidence(self, bound: Bound, context: Int, side: Side) -> Bool {
+  distances = @dates.filter_map(date => {
+    if date.side != side or date.year != bound.date.year { return none }
+    (first, last) = ends(date, context)
+    @fewest_facts(first, last)
+  })
+
+  (from, to) = ends(bound.date, context)
+  @dates.has(bound.date)
+    and bound.date.side == side
+    and @bounds(side)[context] == Int(bound.date.year)
+    and @is_chain(bound.chain, from, to)
+    and distances.min() == bound.chain.size
+}
+
+fn ends(date: Date, context: Int) -> Pair {
+  if date.side == :from { (date.context, context) } else { (context, date.context) }
+}
+
+type Change =
+  | add
+  | observe
+  | equate
+  | withdraw_observation
+  | withdraw_equation
+  | separate
+  | date_from
+  | date_by
+  | withdraw_from
+  | withdraw_by
+
+// For a change of dates, the second number picks the year. Some of those are BC.
+fn date_of(change: Change, a: Size, b: Size) -> Date {
+  side: Side = if change is :date_from | :withdraw_from { :from } else { :by }
+  Date { context: a, side, year: b - 2 }
+}
+
+// The model after a change, whatever that contradicts, or none if it withdraws what isn't there.
+fn Model.after(self, change: Change, a: Size, b: Size) -> Model? {
   var next = copy self
   match change {
     :add => next.contexts.add(a)
@@ -119,10 +179,20 @@ fn Model.after(self, change: Change, a: Int, b: Int) -> Model? {
       if not next.equations.swap_remove((a, b)) { return none }
       next.equations.swap_remove((b, a))
     }
+    :date_from | :date_by => {
+      next.contexts.add(a)
+      next.dates.add(date_of(change, a, b))
+    }
+    :withdraw_from | :withdraw_by => if not next.dates.swap_remove(date_of(change, a, b)) {
+      return none
+    }
   }
 
-  if next.has_loop() or (change == :separate and next.equal()[a][b]) { return none }
   next
+}
+
+fn Model.is_acceptable_after(self, change: Change, a: Size, b: Size) -> Bool {
+  not (@has_loop() or @has_impossible_bounds() or (change == :separate and @equal()[a][b]))
 }
 
 fn apply(edit sequence: Sequence, change: Change, a: Size, b: Size) {
@@ -133,17 +203,37 @@ fn apply(edit sequence: Sequence, change: Change, a: Size, b: Size) {
     :withdraw_observation => sequence.withdraw(observation(a, b))
     :withdraw_equation => sequence.withdraw(equation(a, b))
     :separate => sequence.separate(a, b)
+    :date_from | :date_by => sequence.add_date(date_of(change, a, b))
+    :withdraw_from | :withdraw_by => sequence.withdraw_date(date_of(change, a, b))
   }
 }
 
 fn step_both(edit sequence: Sequence, edit model: Model, change: Change, a: Size, b: Size) {
   before = sequence
-  expected = model.after(change, a, b)
+  changed = model.after(change, a, b)
+  expected = if changed is some(next) and next.is_acceptable_after(change, a, b) {
+    changed
+  } else {
+    none
+  }
+
   apply(edit sequence, change, a, b) catch refusal {
     expect expected is none and sequence == before
     match refusal {
       :contradicts(chain) => expect model.is_shortest_chain(chain, b, a)
         or (change == :equate and model.is_shortest_chain(chain, a, b))
+      :contradicts_bound(bound) => {
+        expect change is :date_from | :date_by
+        expect model.is_evidence(bound, a, if change == :date_from { :by } else { :from })
+      }
+      :contradicts_bounds(from, by) => {
+        expect change is :observe | :equate and changed?.has_loop() == false
+        expect from.date.year > by.date.year
+        expect (model.is_evidence(from, a, :from) and model.is_evidence(by, b, :by))
+          or (change == :equate
+            and model.is_evidence(from, b, :from)
+            and model.is_evidence(by, a, :by))
+      }
       :still_equated(chain) => {
         expect change == :separate and model.is_chain(chain, a, b)
         expect chain.all(fact => fact.relation == :same_as) and not chain.has(equation(a, b))
@@ -151,7 +241,7 @@ fn step_both(edit sequence: Sequence, edit model: Model, change: Change, a: Size
           == chain.size
       }
       :not_recorded => {
-        expect change is :withdraw_observation | :withdraw_equation | :separate
+        expect changed is none
         expect change != :separate or not model.equal()[a][b]
       }
     }
@@ -177,6 +267,15 @@ fn expect_same(sequence: Sequence, model: Model) {
     expect sequence.contexts.has(a) == model.contexts.has(a)
   }
 
+  expect sequence.dates == model.dates
+  for side in Side.all {
+    for context, year in model.bounds(side) {
+      found = sequence.bound(context, side)
+      expect (found is none) == (year is none)
+      if found is some(bound) { expect model.is_evidence(bound, context, side) }
+    }
+  }
+
   expect matrix.of(sequence) == model.deposits()
 }
 
@@ -190,24 +289,27 @@ test "any edits agree with the model" (steps: List<(Change, Few, Few)>) {
   }
 }
 
-// Generated lists are short, and seldom withdraw a fact that's there.
+// The numbers with which a change would take back a record that stands.
+fn Model.withdrawable(self, change: Change) -> List<Pair> {
+  match change {
+    :add | :observe | :equate | :date_from | :date_by => []
+    :withdraw_observation => @observations.keys()
+    :withdraw_equation | :separate => @equations.keys()
+    :withdraw_from | :withdraw_by => @dates.filter_map(date => {
+      (a, b) = (Int(date.context), date.year + 2)
+      if date_of(change, a, b) == date { (a, b) } else { none }
+    })
+  }
+}
+
+// Generated lists are short, and seldom withdraw a record that's there.
 test "a long run of edits agrees with the model" {
+  has_dates = each(false, true)
   var rng = random.new(each(0..8)), sequence = Sequence.new(), model = Model { count: 7 }
+  changes = Change.all.filter(change => has_dates or Int(change) < Int(Change.date_from))
   for _ in 0..300 {
-    change = Change.all[rng.below(Change.all.size)]
-    recorded = if change == :withdraw_observation {
-      model.observations.keys()
-    } else {
-      model.equations.keys()
-    }
-
-    (a, b) = if change is :withdraw_observation | :withdraw_equation | :separate
-        and rng.choice(recorded) is some(pair) {
-      pair
-    } else {
-      (rng.below(7), rng.below(7))
-    }
-
+    change = changes[rng.below(changes.size)]
+    (a, b) = rng.choice(model.withdrawable(change)) else (rng.below(7), rng.below(7))
     step_both(edit sequence, edit model, change, a, b)
     expect_same(sequence, model)
   }

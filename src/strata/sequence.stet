@@ -19,6 +19,11 @@ pub type Refusal =
   // The change would make a context earlier than itself. The chain is a shortest one that shows
   // it, earliest first, and is empty if a context was observed to be before itself.
   | contradicts(List<Fact>)
+  // The new date is beyond this bound, which is on its context's other side.
+  | contradicts_bound(Bound)
+  // The new fact would carry the first of these, a from bound, to where the second, a by bound, is
+  // less. Each is a bound of one of the fact's contexts.
+  | contradicts_bounds(Bound, Bound)
   // These other equations would keep the two contexts together. The chain is a shortest one, and is
   // empty if a context was to be separated from itself.
   | still_equated(List<Fact>)
@@ -77,6 +82,11 @@ pub fn Sequence.observe(edit self, earlier: Context, later: Context) fails Refus
     }
   }
 
+  // A change that also makes a loop is refused as a loop, below.
+  if @clashing_bounds(earlier, later) is some((from, by)) and not @is_earlier(later, earlier) {
+    fail :contradicts_bounds(from, by)
+  }
+
   if not @levels.make_room(@facts, observation(earlier, later)) {
     fail :contradicts(blocking_chain(@facts, later, earlier))
   }
@@ -106,6 +116,11 @@ pub fn Sequence.equate(edit self, a: Context, b: Context) fails Refusal {
   }
 
   (lower, higher) = if @levels.height(a) < @levels.height(b) { (a, b) } else { (b, a) }
+  clash = @clashing_bounds(a, b) else @clashing_bounds(b, a)
+  if clash is some((from, by)) and not @is_earlier(lower, higher) {
+    fail :contradicts_bounds(from, by)
+  }
+
   if not @levels.make_room(@facts, equation(higher, lower)) {
     chain = blocking_chain(@facts, lower, higher)
     proof loops.chains_rise(@levels, @facts, chain, lower, higher)
@@ -164,7 +179,11 @@ pub fn Sequence.separate(edit self, a: Context, b: Context) fails Refusal {
 }
 
 // Records a date, even if a tighter one hides it.
-pub fn Sequence.add_date(edit self, date: Date) {
+pub fn Sequence.add_date(edit self, date: Date) fails Refusal {
+  if @bound(date.context, date.side.opposite()) is some(bound) and date.rules_out(bound.date.year) {
+    fail :contradicts_bound(bound)
+  }
+
   @contexts.add(date.context)
   @dates.add(date)
 }
@@ -207,6 +226,13 @@ pub fn Sequence.are_equated(self, a: Context, b: Context) -> Bool {
   claim result == are_one(@facts, a, b)
 
   find_chain(@facts, :equations, a, b) is not none
+}
+
+// The from bound of one context and the by bound of another, if the first is the greater.
+fn Sequence.clashing_bounds(self, earlier: Context, later: Context) -> (Bound, Bound)? {
+  from = try @bound(earlier, :from)
+  by = try @bound(later, :by)
+  if from.date.year > by.date.year { (from, by) } else { none }
 }
 
 fn blocking_chain(facts: Facts, from: Context, to: Context) -> List<Fact> {

@@ -141,6 +141,42 @@ test "a date adds its context, and can only be withdrawn from there" {
   expect sequence == before
 }
 
+test "a date may meet its context's other bound, but not pass it" {
+  var sequence = observed([(2, 1)])
+  sequence.add_date(formed_by(1, -43))
+  before = sequence
+  expect sequence.add_date(formed_from(2, -42)) fails :contradicts_bound(bound)
+    and bound == Bound { date: formed_by(1, -43), chain: [observation(2, 1)] }
+  expect sequence == before
+
+  sequence.add_date(formed_from(2, -43))
+  expect sequence.add_date(formed_by(2, -44)) fails :contradicts_bound(own) and own.chain.is_empty()
+}
+
+test "an observation or an equation can't carry a from bound past a by bound" {
+  var sequence = observed([(4, 3), (2, 1)])
+  sequence.add_date(formed_from(4, 1200))
+  sequence.add_date(formed_by(1, 1100))
+  before = sequence
+  refusal = Refusal.contradicts_bounds(
+    Bound { date: formed_from(4, 1200), chain: [observation(4, 3)] },
+    Bound { date: formed_by(1, 1100), chain: [observation(2, 1)] },
+  )
+  expect sequence.observe(3, 2) fails why and why == refusal
+  expect sequence.equate(3, 2) fails first and first == refusal
+  expect sequence.equate(2, 3) fails second and second == refusal
+  expect sequence == before and not sequence.is_earlier(2, 3)
+}
+
+test "a change that makes a loop is refused as one, though it contradicts dates too" {
+  var sequence = observed([(2, 1)])
+  sequence.add_date(formed_by(2, 100))
+  sequence.add_date(formed_from(1, 200))
+  expect sequence.observe(1, 2) fails :contradicts([_])
+  expect sequence.equate(1, 2) fails :contradicts([_])
+  expect sequence.equate(2, 1) fails :contradicts([_])
+}
+
 // An edit's time goes on the contexts that it moves, so the test below counts those.
 type Order = as_dug | shuffled | every_other_first
 
