@@ -1,9 +1,21 @@
 // Finds a context's bound, and the evidence for it, from the records that stand.
 import ./dates { Bound, Date, Side, Year }
 import ./facts { Context, Facts }
+import ./limits { Limits }
 import ./search { find_nearest, reachable }
 
-pub fn find_bound(facts: Facts, dates: Set<Date>, context: Context, side: Side) -> Bound? {
+pub fn find_bound(
+  facts: Facts,
+  dates: Set<Date>,
+  limits: Limits,
+  context: Context,
+  side: Side,
+) -> Bound? {
+  // No date is tighter than the limit, so the search can stop at the first one that meets it.
+  limit = try limits.year(context, side)
+  if nearest_date(facts, dates, context, side, limit) is some(bound) { return bound }
+
+  // The limit came from a record that has been withdrawn.
   year = try tightest_year(facts, dates, context, side)
   nearest_date(facts, dates, context, side, year)
 }

@@ -32,6 +32,8 @@ pub fn Side.toward_dates(self) -> Direction {
   }
 }
 
+pub fn Side.away_from_dates(self) -> Direction { @opposite().toward_dates() }
+
 // Greater for a year that says more.
 pub fn Side.tightness(self, year: Year) -> Int {
   match self {

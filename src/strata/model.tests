@@ -315,6 +315,26 @@ test "a long run of edits agrees with the model" {
   }
 }
 
+// The run above withdraws as often as it records, so its chains stay short. This one keeps a dated
+// site nearly full, and corrects it.
+test "corrections to a dated site agree with the model" {
+  count = 9
+  var rng = random.new(each(0..8)), sequence = Sequence.new(), model = Model { count }
+  for _ in 0..150 {
+    is_full = model.observations.size + model.equations.size + model.dates.size > 16
+    changes: List<Change> = if is_full {
+      [:withdraw_observation, :withdraw_equation, :separate, :withdraw_from, :withdraw_by]
+    } else {
+      [:observe, :observe, :observe, :equate, :date_from, :date_by]
+    }
+
+    change = changes[rng.below(changes.size)]
+    (a, b) = rng.choice(model.withdrawable(change)) else (rng.below(count), rng.below(count))
+    step_both(edit sequence, edit model, change, a, b)
+    expect_same(sequence, model)
+  }
+}
+
 // The matrix is worked out 64 deposits at a time, so this has links within and across the blocks.
 test "a matrix of several blocks agrees with the model" {
   count = each(64, 65, 170)

@@ -2,7 +2,7 @@
 //
 // A Sequence stores what the excavators recorded. Every order is worked out from those facts
 // when it's asked for, so nothing that was inferred can outlive the facts behind it. Its levels
-// only make it quick to see that a new fact fits.
+// and limits only make it quick to see that a new record fits.
 import ./bounds { find_bound }
 import ./chains {
   are_one, has_detour, has_equations_both_ways, has_no_loop, is_shortest_chain, is_shortest_detour,
@@ -11,6 +11,7 @@ import ./chains {
 import ./dates { Bound, Date, Side }
 import ./facts { Context, Fact, Facts, equation, observation }
 import ./levels { Levels }
+import ./limits { Limits }
 import ./loops
 import ./search { find_chain }
 
@@ -34,6 +35,7 @@ pub type Sequence {
   pub readonly facts: Facts,
   pub readonly dates: Set<Date>,
   levels: Levels,
+  limits: Limits,
 }
   // No context is ever earlier than itself.
   claim has_no_loop(@facts)
@@ -56,7 +58,13 @@ spec fn adds_just(before: Set<Context>, after: Set<Context>, named: [Context]) -
 pub fn Sequence.new() -> Sequence {
   claim result.contexts.is_empty()
 
-  Sequence { contexts: Set(), facts: Facts.new(), dates: Set(), levels: Levels.new() }
+  Sequence {
+    contexts: Set(),
+    facts: Facts.new(),
+    dates: Set(),
+    levels: Levels.new(),
+    limits: Limits.new(),
+  }
 }
 
 // Only needed for a context that nothing is known about yet. Other changes add those that they
@@ -93,6 +101,7 @@ pub fn Sequence.observe(edit self, earlier: Context, later: Context) fails Refus
 
   proof loops.later_is_higher(@levels, @facts)
   @contexts.extend([earlier, later])
+  @limits.add_fact(@facts, @dates, observation(earlier, later))
   @facts.add(observation(earlier, later))
   @levels.spread_if_crowded()
   proof loops.later_is_higher(@levels, @facts)
@@ -129,7 +138,9 @@ pub fn Sequence.equate(edit self, a: Context, b: Context) fails Refusal {
 
   proof loops.later_is_higher(@levels, @facts)
   @contexts.extend([a, b])
+  @limits.add_fact(@facts, @dates, equation(a, b))
   @facts.add(equation(a, b))
+  @limits.add_fact(@facts, @dates, equation(b, a))
   @facts.add(equation(b, a))
   @levels.spread_if_crowded()
   proof loops.later_is_higher(@levels, @facts)
@@ -180,11 +191,14 @@ pub fn Sequence.separate(edit self, a: Context, b: Context) fails Refusal {
 
 // Records a date, even if a tighter one hides it.
 pub fn Sequence.add_date(edit self, date: Date) fails Refusal {
-  if @bound(date.context, date.side.opposite()) is some(bound) and date.rules_out(bound.date.year) {
+  if not @limits.allow_date(date)
+      and @bound(date.context, date.side.opposite()) is some(bound)
+      and date.rules_out(bound.date.year) {
     fail :contradicts_bound(bound)
   }
 
   @contexts.add(date.context)
+  @limits.add_date(@facts, @dates, date)
   @dates.add(date)
 }
 
@@ -197,7 +211,7 @@ pub fn Sequence.withdraw_date(edit self, date: Date) fails Refusal {
 // The tightest date that bears on one side of a context, with a shortest chain that any date of
 // that year has. It's none if no date bears on that side.
 pub fn Sequence.bound(self, context: Context, side: Side) -> Bound? {
-  find_bound(@facts, @dates, context, side)
+  find_bound(@facts, @dates, @limits, context, side)
 }
 
 pub fn Sequence.is_earlier(self, earlier: Context, later: Context) -> Bool {
@@ -230,6 +244,7 @@ pub fn Sequence.are_equated(self, a: Context, b: Context) -> Bool {
 
 // The from bound of one context and the by bound of another, if the first is the greater.
 fn Sequence.clashing_bounds(self, earlier: Context, later: Context) -> (Bound, Bound)? {
+  if @limits.allow_order(earlier, later) { return none }
   from = try @bound(earlier, :from)
   by = try @bound(later, :by)
   if from.date.year > by.date.year { (from, by) } else { none }

@@ -177,6 +177,28 @@ test "a change that makes a loop is refused as one, though it contradicts dates 
   expect sequence.equate(2, 1) fails :contradicts([_])
 }
 
+test "a withdrawn record blocks nothing, and its limits go once they're in the way" {
+  var sequence = observed([(3, 2), (2, 1)])
+  sequence.add_date(formed_from(3, 900))
+  sequence.add_date(formed_from(2, 700))
+  sequence.add_date(formed_by(8, 800))
+  if each(true, false) {
+    sequence.withdraw_date(formed_from(3, 900))
+  } else {
+    sequence.withdraw(observation(3, 2))
+  }
+
+  expect sequence.limits.year(1, :from) == 900 and sequence.bound(1, :from)?.date.year == 700
+  match each(0..4) {
+    0 => sequence.add_date(formed_by(1, 800))
+    1 => sequence.observe(1, 8)
+    2 => sequence.equate(1, 8)
+    else => sequence.equate(8, 1)
+  }
+
+  expect sequence.limits == Limits.exact(sequence.facts, sequence.dates)
+}
+
 // An edit's time goes on the contexts that it moves, so the test below counts those.
 type Order = as_dug | shuffled | every_other_first
 
