@@ -3,8 +3,10 @@ part proofs/matrix, proofs/reading
 
 import graph { Graph }
 import ./chains { Trail, are_one, directly_precedes, is_chain, is_ordering, leads_to, precedes }
+import ./dates { Year }
 import ./facts { Context, Fact, Facts, equation, observation }
 import ./grouping { is_partition }
+import ./limits { Limits }
 import ./links {
   essential_links, from_lists, has_link, is_above_its_links, is_below, is_essential, is_implied,
   leads_forward, rows_of,
@@ -18,6 +20,8 @@ pub data Deposit {
   contexts: List<Context>,  // In rising order.
   row: Size,  // 1 if nothing is later, and otherwise one more than the deepest row of what's later.
   directly_after: List<Context>,  // The earlier deposits that it's linked to, in rising order.
+  from: Year? = none,  // The bounds that all of its contexts have.
+  by: Year? = none,
 }
 
 pub spec fn Deposit.name(self) -> Context { @contexts.first() else 0 }
@@ -79,7 +83,7 @@ pub spec fn tells_the_order(facts: Facts, deposits: [Deposit]) -> Bool {
 }
 
 // The deposits row by row, latest first, and by their lowest numbers within a row. The result
-// depends only on the contexts and facts that stand, and not on the order in which they came.
+// depends only on the contexts and records that stand, and not on the order in which they came.
 pub fn of(sequence: Sequence) -> List<Deposit> {
   claim is_partition(sequence, result.map(deposit => deposit.contexts))
   claim has_right_rows(sequence.facts, result) and is_in_reading_order(result)
@@ -91,9 +95,12 @@ pub fn of(sequence: Sequence) -> List<Deposit> {
   links = links_down(sequence, groups)
   proof links_lead_down_the_rows(sequence, unlinked, links)
   shown = essential_links(links)
+  limits = Limits.exact(sequence.facts, sequence.dates)
   deposits = List.filled_by(unlinked.size, i => Deposit {
     ..unlinked[i],
     directly_after: names_of(unlinked, shown[i]),
+    from: limits.year(groups[i][0], :from),
+    by: limits.year(groups[i][0], :by),
   })
 
   proof essential_links_are_direct(sequence, groups, links)

@@ -1,3 +1,4 @@
+import ./dates { formed_by, formed_from }
 import ./facts { observation }
 
 fn observed(pairs: [(Context, Context)]) -> Sequence {
@@ -41,4 +42,19 @@ test "a link that an equation hid reappears when the contexts are separated" {
   expect links(sequence) == [(2, 1), (4, 2)]
   sequence.separate(2, 3)
   expect of(sequence) == before and links(sequence).has((4, 1))
+}
+
+test "a deposit has the bounds of the dates that stand, and they don't move it" {
+  var sequence = observed([(3, 2)])
+  sequence.equate(2, 4)
+  for date in [formed_from(3, 900), formed_from(3, 700), formed_by(4, 950), formed_by(7, -43)] {
+    sequence.add_date(date)
+  }
+
+  sequence.withdraw_date(formed_from(3, 900))
+  expect of(sequence) == [
+    Deposit { contexts: [2, 4], row: 1, directly_after: [3], from: 700, by: 950 },
+    Deposit { contexts: [7], row: 1, directly_after: [], by: -43 },
+    Deposit { contexts: [3], row: 2, directly_after: [], from: 700, by: 950 },
+  ]
 }

@@ -1,7 +1,7 @@
 // Compares the library with a slow model that's written from SPEC.md and the rules for dates, and
 // calls none of its code.
 import random
-import ./dates { Bound, Date, Side }
+import ./dates { Bound, Date, Side, Year }
 import ./facts { Fact, equation, observation }
 import ./matrix { Deposit }
 import ./sequence { Sequence }
@@ -45,14 +45,14 @@ fn Model.has_loop(self) -> Bool {
 }
 
 // Each context's greatest from year or least by year.
-fn Model.bounds(self, side: Side) -> List<Int?> {
+fn Model.bounds(self, side: Side) -> List<Year?> {
   equal = @equal()
   earlier = @earlier()
   List.filled_by(@count, context => {
     years = @dates.filter_map(date => {
       at = date.context
       is_beyond = if side == :from { earlier[at][context] } else { earlier[context][at] }
-      if date.side == side and (equal[at][context] or is_beyond) { Int(date.year) } else { none }
+      if date.side == side and (equal[at][context] or is_beyond) { date.year } else { none }
     })
 
     if side == :from { years.max() } else { years.min() }
@@ -68,6 +68,7 @@ fn Model.has_impossible_bounds(self) -> Bool {
 fn Model.deposits(self) -> List<Deposit> {
   equal = @equal()
   earlier = @earlier()
+  (froms, bys) = (@bounds(:from), @bounds(:by))
   contexts = @contexts.keys().sorted()
   names = contexts.filter(a => not contexts.any(b => b < a and equal[a][b]))
   var deposits = List<Deposit>(), left = copy names, row = 1
@@ -79,6 +80,8 @@ fn Model.deposits(self) -> List<Deposit> {
         contexts: contexts.filter(a => equal[a][name]).map(a => a),
         row,
         directly_after: below.filter(a => not below.any(b => earlier[a][b])).map(a => a),
+        from: froms[name],
+        by: bys[name],
       })
     }
 
@@ -134,7 +137,7 @@ fn Model.is_evidence(self, bound: Bound, context: Int, side: Side) -> Bool {
   (from, to) = ends(bound.date, context)
   @dates.has(bound.date)
     and bound.date.side == side
-    and @bounds(side)[context] == Int(bound.date.year)
+    and @bounds(side)[context] == bound.date.year
     and @is_chain(bound.chain, from, to)
     and distances.min() == bound.chain.size
 }
