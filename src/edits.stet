@@ -1,6 +1,7 @@
 // The lines of an edit file, and what each has to do to a sequence. README.md describes the format.
 import ./strata/chains { are_one, has_detour, leads_to, precedes }
-import ./strata/dates { Date }
+import ./strata/dates { Date, Side, Year }
+import ./strata/dating { rule_out_date, rule_out_order }
 import ./strata/facts { Context, Fact, Facts, equation, observation }
 
 pub type Edit =
@@ -9,25 +10,34 @@ pub type Edit =
   | withdraw(Fact)
   | separate(Context, Context)
   | ask(Context, Context)
+  | add_date(Date)
+  | withdraw_date(Date)
+  | ask_date(Context)
 
-// Whether the facts leave room for an edit.
-pub spec fn is_allowed(facts: Facts, change: Edit) -> Bool {
+// Whether the records leave room for an edit.
+pub spec fn is_allowed(facts: Facts, dates: Set<Date>, change: Edit) -> Bool {
   match change {
-    :add_context(_) | :ask(_, _) => true
+    :add_context(_) | :ask(_, _) | :ask_date(_) => true
     :record(fact) => match fact.relation {
       :before => not leads_to(facts, fact.to, fact.from)
-      :same_as =>
-        not precedes(facts, fact.from, fact.to) and not precedes(facts, fact.to, fact.from)
+        and not rule_out_order(facts, dates, fact.from, fact.to)
+      :same_as => not precedes(facts, fact.from, fact.to)
+        and not precedes(facts, fact.to, fact.from)
+        and not rule_out_order(facts, dates, fact.from, fact.to)
+        and not rule_out_order(facts, dates, fact.to, fact.from)
     }
     :withdraw(fact) => facts.has(fact)
     :separate(a, b) => are_one(facts, a, b) and not has_detour(facts, a, b)
+    :add_date(date) => not rule_out_date(facts, dates, date)
+    :withdraw_date(date) => dates.has(date)
   }
 }
 
 // Whether a fact stands once an edit has been applied.
 pub spec fn stands_after(facts: Facts, change: Edit, fact: Fact) -> Bool {
   match change {
-    :add_context(_) | :ask(_, _) => facts.has(fact)
+    :add_context(_) | :ask(_, _) | :add_date(_) | :withdraw_date(_) | :ask_date(_) =>
+      facts.has(fact)
     :record(added) => facts.has(fact) or is_same_record(fact, added)
     :withdraw(withdrawn) => facts.has(fact) and not is_same_record(fact, withdrawn)
     :separate(a, b) => facts.has(fact) and not is_same_record(fact, equation(a, b))
@@ -43,7 +53,8 @@ pub spec fn is_introduced(change: Edit, context: Context) -> Bool {
   match change {
     :add_context(added) => context == added
     :record(fact) => context == fact.from or context == fact.to
-    :withdraw(_) | :separate(_, _) | :ask(_, _) => false
+    :add_date(date) => context == date.context
+    :withdraw(_) | :separate(_, _) | :ask(_, _) | :withdraw_date(_) | :ask_date(_) => false
   }
 }
 
@@ -51,6 +62,8 @@ pub table Mistake | message: Str {
   unknown_edit    | "expected 'A before B', 'A = B', 'withdraw A before B', 'withdraw A = B', 'separate A B', 'ask A before B' or 'context A'"
   not_a_number    | "a context's number has to be made of digits alone"
   too_large       | "a context's number can't be above 9223372036854775807"
+  unknown_dating  | "expected 'date A from YEAR', 'date A by YEAR', 'withdraw date A from YEAR', 'withdraw date A by YEAR' or 'ask date A'"
+  not_a_year      | "a year has to be made of digits, after a minus sign for BC, from -9999999 to 9999999"
 }
 
 // Returns none for a line that's blank or only a comment. A comment may be in any encoding.
@@ -59,6 +72,10 @@ pub fn parse(line: [u8]) -> Edit? fails Mistake {
   match code.words().list() {
     [] => none
     ["context", context] => :add_context(parse_context(context))
+    ["date", context, side, year] => :add_date(parse_date(context, side, year))
+    ["withdraw", "date", context, side, year] => :withdraw_date(parse_date(context, side, year))
+    ["ask", "date", context] => :ask_date(parse_context(context))
+    ["date", ..] | ["withdraw" | "ask", "date", ..] => fail :unknown_dating
     ["withdraw", a, relation, b] => :withdraw(parse_fact(a, relation, b))
     ["separate", a, b] => :separate(parse_context(a), parse_context(b))
     ["ask", a, "before", b] => :ask(parse_context(a), parse_context(b))
@@ -79,6 +96,23 @@ fn parse_context(word: [u8]) -> Context fails Mistake {
   if not word.all(byte => byte.is_digit()) { fail :not_a_number }
   number = word.to_int() else fail :too_large
   Context(number)
+}
+
+fn parse_date(context: [u8], side_word: [u8], year: [u8]) -> Date fails Mistake {
+  side: Side = match side_word {
+    "from" => :from
+    "by" => :by
+    else => fail :unknown_dating
+  }
+
+  Date { context: parse_context(context), side, year: parse_year(year) }
+}
+
+fn parse_year(word: [u8]) -> Year fails Mistake {
+  digits = word.strip_prefix("-") else word
+  if not digits.all(byte => byte.is_digit()) { fail :not_a_year }
+  number = word.to_int() else fail :not_a_year
+  Year.of(number) else fail :not_a_year
 }
 
 // A fact as it's written in an edit file.

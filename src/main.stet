@@ -4,6 +4,7 @@
 import cli
 import io
 import ./edits { Edit, is_allowed, is_introduced, stands_after }
+import ./strata/dates { Side }
 import ./strata/facts { Context, Fact }
 import ./strata/matrix
 import ./strata/sequence { Refusal, Sequence }
@@ -14,6 +15,10 @@ import ./wording
 // Each line is one of these, where A and B are the numbers of contexts:
 //   A before B    withdraw A before B    ask A before B
 //   A = B         withdraw A = B         separate A B      context A
+//
+// Or one of these, where a YEAR that's BC has a minus sign:
+//   date A from YEAR    withdraw date A from YEAR    ask date A
+//   date A by YEAR      withdraw date A by YEAR
 data Options {
   file: cli.File?,  // the edits, which are otherwise read from standard input
 }
@@ -48,7 +53,7 @@ fn read_edits(file: cli.File?) -> List<NumberedEdit>? {
 }
 
 fn apply(edit site: Sequence, change: Edit, edit answers: Text) fails Refusal {
-  claim succeeds == is_allowed((old site).facts, change)
+  claim succeeds == is_allowed((old site).facts, (old site).dates, change)
   claim if fails { identical(site, old site) }
   claim if succeeds {
     every fact: Fact {
@@ -63,7 +68,7 @@ fn apply(edit site: Sequence, change: Edit, edit answers: Text) fails Refusal {
     }
   }
 
-  claim change is :ask(_, _) or answers == old answers
+  claim change is :ask(_, _) | :ask_date(_) or answers == old answers
 
   match change {
     :add_context(context) => site.add_context(context)
@@ -74,6 +79,12 @@ fn apply(edit site: Sequence, change: Edit, edit answers: Text) fails Refusal {
     :withdraw(fact) => site.withdraw(fact)
     :separate(a, b) => site.separate(a, b)
     :ask(a, b) => answers.add(wording.answer(a, b, site.why_earlier(a, b)))
+    :add_date(date) => site.add_date(date)
+    :withdraw_date(date) => site.withdraw_date(date)
+    :ask_date(context) => {
+      bounds = Side.all.filter_map(side => site.bound(context, side))
+      answers.add(wording.date_answer(context, bounds))
+    }
   }
 }
 

@@ -1,6 +1,6 @@
 // How the command words its answers, its refusals and the matrix.
 import ./edits { Edit, spell, spell_date }
-import ./strata/dates { Bound }
+import ./strata/dates { Bound, Date }
 import ./strata/facts { Context, Fact }
 import ./strata/matrix { Deposit }
 import ./strata/sequence { Refusal }
@@ -27,6 +27,17 @@ pub fn answer(earlier: Context, later: Context, evidence: List<Fact>?) -> Text {
   "is {earlier} before {later}? {verdict}\n"
 }
 
+pub fn date_answer(context: Context, bounds: [Bound]) -> Text {
+  if bounds.is_empty() { return "when is {context}? unknown\n" }
+  var text = ""
+  for bound in bounds {
+    Date { side, year, .. } = bound.date
+    text.add("when is {context}? {side.name} {year}: {evidence_text(bound)}\n")
+  }
+
+  text
+}
+
 pub fn refusal(refused: Edit, why: Refusal) -> Text {
   match why {
     :contradicts([]) => "a context can't be before itself"
@@ -37,6 +48,15 @@ pub fn refusal(refused: Edit, why: Refusal) -> Text {
     :still_equated(chain) => "they'd still be equated by {chain_text(chain)}"
     :not_recorded if refused is :separate(_, _) => "they aren't equated"
     :not_recorded => "that isn't recorded"
+  }
+}
+
+fn bounds_text(deposit: Deposit) -> Text {
+  match (deposit.from, deposit.by) {
+    (some(from), some(by)) => " (from {from}, by {by})"
+    (some(from), none) => " (from {from})"
+    (none, some(by)) => " (by {by})"
+    (none, none) => ""
   }
 }
 
@@ -53,6 +73,7 @@ pub fn matrix_text(deposits: [Deposit]) -> Text {
       text.add(" after {numbers(deposit.directly_after, ", ")}")
     }
 
+    text.add(bounds_text(deposit))
     text.add("\n")
   }
 
