@@ -1,6 +1,7 @@
 // These tests run the real main on a simulated machine.
 import random
 import server/scenarios { CommandResult, run_command, start_command }
+import ./strata/dates { Bound, formed_by, formed_from }
 import ./strata/facts { equation, observation }
 
 fn with_tool(scene: fn()) {
@@ -316,7 +317,20 @@ test "a reader that goes away ends the tool with 141" with scenarios {
 
 // The tests below write a file of edits, and make the same calls on the library themselves. They
 // spell the lines and the output afresh, and use nothing from edits.stet or wording.stet.
-type Verb = add | observe | equate | withdraw_observation | withdraw_equation | separate | ask
+type Verb =
+  | add
+  | observe
+  | equate
+  | withdraw_observation
+  | withdraw_equation
+  | separate
+  | ask
+  | date_from
+  | date_by
+  | withdraw_from
+  | withdraw_by
+  | ask_date
+
 type Layout = plain | padded | commented | after_comment
 
 table Ending | characters: Str {
@@ -327,6 +341,8 @@ table Ending | characters: Str {
 
 // Few enough that lines often meet, and in another order as text than as numbers.
 const numbers: List<Context> = [0, 2, 9, 10, 100, 9_223_372_036_854_775_807]
+
+const years: List<Int> = [-9_999_999, -43, 0, 9, 10, 9_999_999]
 
 type Pick = Int where 0 <= it < 6
 data Line { verb: Verb, a: Pick, b: Pick, layout: Layout, ending: Ending }
@@ -341,7 +357,7 @@ data Transcript {
 }
 
 fn Line.text(self) -> Text {
-  (a, b) = (numbers[@a], numbers[@b])
+  (a, b, year) = (numbers[@a], numbers[@b], years[@b])
   words = match @verb {
     :add => "context {a}"
     :observe => "{a} before {b}"
@@ -350,6 +366,11 @@ fn Line.text(self) -> Text {
     :withdraw_equation => "withdraw {a} = {b}"
     :separate => "separate {a} {b}"
     :ask => "ask {a} before {b}"
+    :date_from => "date {a} from {year}"
+    :date_by => "date {a} by {year}"
+    :withdraw_from => "withdraw date {a} from {year}"
+    :withdraw_by => "withdraw date {a} by {year}"
+    :ask_date => "ask date {a}"
   }
 
   end = @ending.characters
@@ -369,10 +390,33 @@ fn listed(chain: [Fact]) -> Text {
     .join(", ")
 }
 
+fn evidence(bound: Bound) -> Text {
+  (context, year, chain) = (bound.date.context, bound.date.year, listed(bound.chain))
+  comma = if chain.is_empty() { "" } else { ", " }
+  match bound.date.side {
+    :from => "date {context} from {year}{comma}{chain}"
+    :by => "{chain}{comma}date {context} by {year}"
+  }
+}
+
+fn Transcript.ask_date(edit self, context: Context) {
+  (from, by) = (@site.bound(context, :from), @site.bound(context, :by))
+  question = "when is {context}?"
+  if from is some(bound) {
+    @answers.add("{question} from {bound.date.year}: {evidence(bound)}\n")
+  }
+
+  if by is some(bound) {
+    @answers.add("{question} by {bound.date.year}: {evidence(bound)}\n")
+  }
+
+  if from is none and by is none { @answers.add("{question} unknown\n") }
+}
+
 fn Transcript.add(edit self, line: Line) {
   @file.add(line.text())
   @line_count += line.line_count()
-  (a, b) = (numbers[line.a], numbers[line.b])
+  (a, b, year) = (numbers[line.a], numbers[line.b], years[line.b])
   {
     match line.verb {
       :add => @site.add_context(a)
@@ -386,12 +430,18 @@ fn Transcript.add(edit self, line: Line) {
         verdict = if @site.is_earlier(a, b) { "yes: {listed(chain)}" } else { "no" }
         @answers.add("is {a} before {b}? {verdict}\n")
       }
+      :date_from => @site.add_date(formed_from(a, year))
+      :date_by => @site.add_date(formed_by(a, year))
+      :withdraw_from => @site.withdraw_date(formed_from(a, year))
+      :withdraw_by => @site.withdraw_date(formed_by(a, year))
+      :ask_date => @ask_date(a)
     }
   } catch refusal {
     reason = match refusal {
       :contradicts(_) if a == b => "a context can't be before itself"
       :contradicts(chain) => "it contradicts {listed(chain)}"
-      :contradicts_bound(_) | :contradicts_bounds(_, _) => panic("these files have no dates")
+      :contradicts_bound(bound) => "it contradicts {evidence(bound)}"
+      :contradicts_bounds(from, by) => "it contradicts {evidence(from)}, {evidence(by)}"
       :still_equated(_) if a == b => "a context can't be separated from itself"
       :still_equated(chain) => "they'd still be equated by {listed(chain)}"
       :not_recorded if line.verb == :separate => "they aren't equated"
@@ -415,7 +465,10 @@ fn Transcript.expected(self) -> CommandResult {
         stdout.add("{if at == 0 { " after" } else { "," }} {name}")
       }
 
-      stdout.add("\n")
+      var bounds = List<Text>()
+      if deposit.from is some(year) { bounds.push("from {year}") }
+      if deposit.by is some(year) { bounds.push("by {year}") }
+      stdout.add(if bounds.is_empty() { "\n" } else { " ({bounds.join(", ")})\n" })
     }
   }
 
@@ -433,8 +486,10 @@ test "any file prints what the library returns for its lines" (lines: List<Line>
 // Generated lists are short, so they seldom make a long chain, or withdraw a record that's there.
 test "a long file prints what the library returns for its lines" (seed: u64) with scenarios {
   var rng = random.new(seed), transcript = Transcript {}
+  has_dates = each(false, true)
+  verbs = Verb.all.filter(verb => has_dates or Int(verb) < Int(Verb.date_from))
   for _ in 0..150 {
-    verb = Verb.all[rng.below(Verb.all.size)]
+    verb = verbs[rng.below(verbs.size)]
     layout = Layout.all[rng.below(Layout.all.size)]
     ending = Ending.all[rng.below(Ending.all.size)]
     (a, b) = (rng.below(numbers.size), rng.below(numbers.size))
