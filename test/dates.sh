@@ -1,0 +1,37 @@
+#!/bin/sh
+# Runs the built program, $PROGRAM, on a site of 10,000 contexts, with three observations each and a
+# tenth of them dated. That has to take under ten seconds, whether its dates come first or last.
+set -eu
+count=10000
+
+awk -v n=$count 'BEGIN {
+  for (i = 1; i < n; i++) for (span = 1; span <= 3 && span <= i; span++) print i, "before", i - span
+}' > dug
+awk 'BEGIN { srand(1) } { print rand(), $0 }' dug | sort -n | cut -d ' ' -f 2- > shuffled
+
+# This is the costliest order. Each date is tighter than the last, for all that it bears on.
+awk -v n=$count 'BEGIN {
+  for (i = n - 10; i >= 0; i -= 10) print "date", i, "from", -i
+  for (i = 0; i < n; i += 10) print "date", i, "by", 5 - i
+}' > dates
+
+awk -v n=$count 'BEGIN {
+  for (i = 0; i < n; i++) {
+    above = i - i % 10
+    below = above == i ? i : above + 10
+    from = below < n ? "from " (0 - below) ", " : ""
+    print "row", i + 1
+    print "  " i (i < n - 1 ? " after " i + 1 : "") " (" from "by " 5 - above ")"
+  }
+}' > expected
+
+for files in "dates dug" "dug dates" "dates shuffled" "shuffled dates"; do
+  cat $files > in
+  (ulimit -t 10; "$PROGRAM" in > out)
+  cmp expected out
+done
+
+# Every third observation and every date is withdrawn and made again, which changes nothing.
+awk 'FILENAME == "dates" || NR % 3 == 0 { print "withdraw", $0; print }' dug dates >> in
+(ulimit -t 10; "$PROGRAM" in > out)
+cmp expected out
