@@ -1,7 +1,8 @@
 // Finds a context's bound, and the evidence for it, from the records that stand.
 import ./dates { Bound, Date, Side, Year }
+import ./dating { bears_on, is_bound, is_evidence, is_nearest }
 import ./facts { Context, Facts }
-import ./limits { Limits }
+import ./limits { Limits, limits_cover_bounds }
 import ./search { find_nearest, reachable }
 
 pub fn find_bound(
@@ -11,6 +12,12 @@ pub fn find_bound(
   context: Context,
   side: Side,
 ) -> Bound? {
+  proved require limits.hold_for(facts, dates)
+  claim if result is some(bound) { is_evidence(facts, dates, context, side, bound) }
+  claim if result is none { is_bound(facts, dates, context, side, none) }
+
+  proof limits_cover_bounds(limits, facts, dates)
+
   // No date is tighter than the limit, so the search can stop at the first one that meets it.
   limit = try limits.year(context, side)
   if nearest_date(facts, dates, context, side, limit) is some(bound) { return bound }
@@ -21,6 +28,8 @@ pub fn find_bound(
 }
 
 fn tightest_year(facts: Facts, dates: Set<Date>, context: Context, side: Side) -> Year? {
+  claim is_bound(facts, dates, context, side, result)
+
   reached = reachable(facts, context, side.toward_dates())
   var tightest: Year? = none
   for date in dates {
@@ -40,6 +49,16 @@ fn nearest_date(
   side: Side,
   year: Year,
 ) -> Bound? {
+  claim if result is some(bound) {
+    bound.date.side == side and bound.date.year == year and is_nearest(facts, dates, context, bound)
+  }
+
+  claim if result is none {
+    every date in dates {
+      not (date.side == side and date.year == year and bears_on(facts, date, context))
+    }
+  }
+
   (dated, chain) = try find_nearest(facts, context, side.toward_dates(), other => {
     dates.has(Date { context: other, side, year })
   })

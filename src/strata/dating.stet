@@ -1,7 +1,7 @@
 // What it means for dates to bound a context. The library's claims are written in these terms.
-import ./chains { leads_to }
-import ./dates { Date }
-import ./facts { Context, Facts }
+import ./chains { Trail, is_chain, leads_to }
+import ./dates { Bound, Date, Side, Year }
+import ./facts { Context, Fact, Facts }
 
 // A from date bears on its context, on those equated with it and on all that's later. A by date
 // bears on all that's earlier instead.
@@ -10,6 +10,59 @@ pub spec fn bears_on(facts: Facts, date: Date, context: Context) -> Bool {
     :from => leads_to(facts, date.context, context)
     :by => leads_to(facts, context, date.context)
   }
+}
+
+// The greatest from year or the least by year that bears on a context, or none if none does.
+pub spec fn is_bound(
+  facts: Facts,
+  dates: Set<Date>,
+  context: Context,
+  side: Side,
+  bound: Year?,
+) -> Bool {
+  every date in dates {
+    if date.side == side and bears_on(facts, date, context) {
+      bound is some(year) and if side == :from { date.year <= year } else { date.year >= year }
+    }
+  }
+    and (bound is none or any date in dates {
+      date.side == side and bears_on(facts, date, context) and bound == date.year
+    })
+}
+
+// The chain shows that the date bears on the context.
+pub spec fn carries(facts: Facts, chain: [Fact], date: Date, context: Context) -> Bool {
+  match date.side {
+    :from => is_chain(facts, chain, date.context, context)
+    :by => is_chain(facts, chain, context, date.context)
+  }
+}
+
+// A date that stands and a chain that carries it, where no date of that side and year has a shorter
+// one.
+pub spec fn is_nearest(facts: Facts, dates: Set<Date>, context: Context, bound: Bound) -> Bool {
+  dates.has(bound.date)
+    and carries(facts, bound.chain, bound.date, context)
+    and every date: Date, trail: Trail {
+      if dates.has(date)
+          and date.side == bound.date.side
+          and date.year == bound.date.year
+          and carries(facts, trail.facts, date, context) {
+        bound.chain.size <= trail.facts.size
+      }
+    }
+}
+
+pub spec fn is_evidence(
+  facts: Facts,
+  dates: Set<Date>,
+  context: Context,
+  side: Side,
+  bound: Bound,
+) -> Bool {
+  bound.date.side == side
+    and is_bound(facts, dates, context, side, bound.date.year)
+    and is_nearest(facts, dates, context, bound)
 }
 
 // No context can have both dates.

@@ -3,22 +3,58 @@
 //
 // A withdrawal only loosens bounds, so it leaves the limits alone. They may then be too tight, and
 // so no answer or refusal is taken from them without finding the date behind it.
+import ./chains { Trail }
 import ./dates { Date, Side, Year }
+import ./dating { bears_on, carries, is_bound }
 import ./facts { Context, Fact, Facts }
+import ./loops
 
 pub type Limits { years: Map<(Context, Side), Year> }
+
+// Each date is covered on its own context, and each fact passes on the limits at its ends.
+pub spec fn Limits.hold_for(self, facts: Facts, dates: Set<Date>) -> Bool {
+  @agree_with(facts) and every date in dates { @cover(date.context, date.side, date.year) }
+}
+
+pub spec fn Limits.agree_with(self, facts: Facts) -> Bool {
+  every fact: Fact, side: Side {
+    if facts.has(fact) { @are_passed_on(fact, side) }
+  }
+}
+
+pub spec fn Limits.are_passed_on(self, fact: Fact, side: Side) -> Bool {
+  direction = side.away_from_dates()
+  if @year(fact.start(direction), side) is some(year) { @cover(fact.end(direction), side, year) }
+}
 
 pub fn Limits.new() -> Limits { Limits { years: Map() } }
 
 // Limits that are just the bounds.
 pub fn Limits.exact(facts: Facts, dates: Set<Date>) -> Limits {
+  claim result.hold_for(facts, dates)
+  claim every context: Context, side: Side {
+    is_bound(facts, dates, context, side, result.year(context, side))
+  }
+
   var limits = Limits.new()
 
   // With the tightest dates first, each limit is set only once.
-  for date in dates.keys().sorted_by(date => -date.side.tightness(date.year)) {
+  sorted = dates.keys().sorted_by(date => -date.side.tightness(date.year))
+  for at, date in sorted {
+    invariant limits.agree_with(facts)
+    invariant every done in sorted[..at] { limits.cover(done.context, done.side, done.year) }
+    invariant every context: Context, side: Side {
+      if limits.year(context, side) is some(year) {
+        any source in dates {
+          source.side == side and source.year == year and bears_on(facts, source, context)
+        }
+      }
+    }
+
     limits.tighten(facts, date)
   }
 
+  proof limits_cover_bounds(limits, facts, dates)
   limits
 }
 
@@ -39,18 +75,26 @@ pub fn Limits.allow_order(self, earlier: Context, later: Context) -> Bool {
 
 // Takes in a date that contradicts no bound.
 pub fn Limits.add_date(edit self, facts: Facts, dates: Set<Date>, added: Date) {
+  proved require @hold_for(facts, dates)
+  claim @hold_for(facts, dates) and @cover(added.context, added.side, added.year)
+
   if not @allow_date(added) { self = Limits.exact(facts, dates) }  // They were out of date.
   @tighten(facts, added)
 }
 
 // Takes in a fact that contradicts no bound, and is about to be added.
 pub fn Limits.add_fact(edit self, facts: Facts, dates: Set<Date>, added: Fact) {
+  proved require @hold_for(facts, dates)
+  claim @hold_for(facts, dates) and @are_passed_on(added, :from) and @are_passed_on(added, :by)
+
   if not @allow_order(added.from, added.to) { self = Limits.exact(facts, dates) }  // Out of date.
   @pass_on(facts, added, :from)
   @pass_on(facts, added, :by)
 }
 
 fn Limits.pass_on(edit self, facts: Facts, fact: Fact, side: Side) {
+  proved require @agree_with(facts)
+
   direction = side.away_from_dates()
   year = @year(fact.start(direction), side) else return
   @tighten(facts, Date { context: fact.end(direction), side, year })
@@ -58,17 +102,100 @@ fn Limits.pass_on(edit self, facts: Facts, fact: Fact, side: Side) {
 
 // Carries a date as far as it says anything new.
 fn Limits.tighten(edit self, facts: Facts, date: Date) {
+  proved require @agree_with(facts)
+  claim @agree_with(facts) and @cover(date.context, date.side, date.year)
+  claim @differ_by(old self, facts, date)
+
   Date { context, side, year } = date
   if @cover(context, side, year) { return }
   direction = side.away_from_dates()
+  proof loops.chain_is_evidence(facts, [], context, context)
   @years[(context, side)] = year
   var pending: List<Context> = [context]
   while pending.pop() is some(next) {
-    for fact in facts.leaving(next, direction) {
+    invariant @differ_by(old self, facts, date) and @year(context, side) == year
+    invariant every waiting in pending {
+      @year(waiting, side) == year and bears_on(facts, date, waiting)
+    }
+
+    invariant every fact: Fact {
+      if facts.has(fact) {
+        @are_passed_on(fact, side) or pending.has(fact.start(direction))
+      }
+    }
+
+    leaving = facts.leaving(next, direction)
+    for at, fact in leaving {
+      invariant @differ_by(old self, facts, date)
+        and @year(context, side) == year
+        and @year(next, side) == year
+      invariant every waiting in pending {
+        @year(waiting, side) == year and bears_on(facts, date, waiting)
+      }
+
+      invariant every other: Fact {
+        if facts.has(other) {
+          @are_passed_on(other, side)
+            or pending.has(other.start(direction))
+            or other.start(direction) == next
+        }
+      }
+
+      invariant every done in leaving[..at] { @cover(done.end(direction), side, year) }
+
       end = fact.end(direction)
       if @cover(end, side, year) { continue }
+      proof loops.one_more_fact(facts, context, fact, context)
       @years[(end, side)] = year
       pending.push(end)
     }
+  }
+}
+
+// Any limit that has changed was looser than the date, which bears on it, and now has its year.
+spec fn Limits.differ_by(self, before: Limits, facts: Facts, date: Date) -> Bool {
+  every context: Context, side: Side {
+    @year(context, side) == before.year(context, side)
+      or (side == date.side
+        and @year(context, side) == date.year
+        and not before.cover(context, side, date.year)
+        and bears_on(facts, date, context))
+  }
+}
+
+pub proof fn limits_cover_bounds(limits: Limits, facts: Facts, dates: Set<Date>) {
+  require limits.hold_for(facts, dates)
+  claim every date: Date, context: Context {
+    if dates.has(date) and bears_on(facts, date, context) {
+      limits.cover(context, date.side, date.year)
+    }
+  }
+
+  prove every date: Date, context: Context, trail: Trail {
+    if dates.has(date) and carries(facts, trail.facts, date, context) {
+      limits.cover(context, date.side, date.year)
+    }
+  } by {
+    chains_pass_limits_on(limits, facts, trail.facts, date, context)
+  }
+}
+
+proof fn chains_pass_limits_on(
+  limits: Limits,
+  facts: Facts,
+  chain: [Fact],
+  date: Date,
+  context: Context,
+) {
+  require limits.agree_with(facts), limits.cover(date.context, date.side, date.year)
+  require carries(facts, chain, date, context)
+  claim limits.cover(context, date.side, date.year)
+  decreases chain.size
+
+  if chain.size == 0 { return }
+  last = chain.size - 1
+  match date.side {
+    :from => chains_pass_limits_on(limits, facts, chain[..last], date, chain[last].from)
+    :by => chains_pass_limits_on(limits, facts, chain[1..], date, chain[0].to)
   }
 }

@@ -3,9 +3,10 @@ part proofs/matrix, proofs/reading
 
 import graph { Graph }
 import ./chains { Trail, are_one, directly_precedes, is_chain, is_ordering, leads_to, precedes }
-import ./dates { Year }
+import ./dates { Date, Year }
+import ./dating { bears_on, is_bound }
 import ./facts { Context, Fact, Facts, equation, observation }
-import ./grouping { is_partition }
+import ./grouping { is_group, is_partition }
 import ./limits { Limits }
 import ./links {
   essential_links, from_lists, has_link, is_above_its_links, is_below, is_essential, is_implied,
@@ -51,6 +52,14 @@ pub spec fn has_right_links(facts: Facts, deposits: [Deposit], later: Deposit) -
     }
 }
 
+// The deposit's bounds are those of each of its contexts.
+pub spec fn has_right_bounds(sequence: Sequence, deposit: Deposit) -> Bool {
+  every context in deposit.contexts {
+    is_bound(sequence.facts, sequence.dates, context, :from, deposit.from)
+      and is_bound(sequence.facts, sequence.dates, context, :by, deposit.by)
+  }
+}
+
 pub spec fn is_in_reading_order(deposits: [Deposit]) -> Bool {
   every j in 0..deposits.size {
     every i in 0..j {
@@ -89,6 +98,7 @@ pub fn of(sequence: Sequence) -> List<Deposit> {
   claim has_right_rows(sequence.facts, result) and is_in_reading_order(result)
   claim every deposit in result { has_right_links(sequence.facts, result, deposit) }
   claim tells_the_order(sequence.facts, result)
+  claim every deposit in result { has_right_bounds(sequence, deposit) }
 
   unlinked = unlinked_deposits(sequence)
   groups = unlinked.map(deposit => deposit.contexts)
@@ -112,6 +122,10 @@ pub fn of(sequence: Sequence) -> List<Deposit> {
     prove every name in deposits[i].directly_after {
       any j in shown[i] { deposits[j].name() == name }
     }
+  }
+
+  prove every deposit in deposits { has_right_bounds(sequence, deposit) } by {
+    members_share_bounds(sequence, deposit)
   }
 
   proof direct_links_are_enough(sequence, deposits)
@@ -151,6 +165,11 @@ fn unlinked_deposits(sequence: Sequence) -> List<Deposit> {
   proof rows_follow_the_order(sequence, groups, links, rows)
   prove every i in 0..groups.size { deposits[i].name() == groups[i][0] }
   deposits.sort_by_int(deposit => deposit.row)
+  prove every j in 0..deposits.size {
+    every i in 0..j { deposits[i].name() != deposits[j].name() }
+  }
+
+  prove every deposit in deposits { groups.has(deposit.contexts) }
   deposits
 }
 

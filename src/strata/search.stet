@@ -1,6 +1,7 @@
 // Finds the shortest chain of facts between two contexts, or from one to the nearest of several.
-import ./chains { Trail, is_chain }
+import ./chains { Trail, is_chain, leads_to }
 import ./facts { Context, Direction, Fact, Facts, equation }
+import ./loops
 
 // The facts that a chain may use.
 pub type Scope = everything | equations | equations_except(Context, Context)
@@ -76,6 +77,25 @@ pub fn find_chain(facts: Facts, scope: Scope, from: Context, to: Context) -> Lis
   }
 }
 
+// A chain, earliest first, that leads up or down from `near` to `far`.
+pub spec fn is_way(
+  facts: Facts,
+  direction: Direction,
+  chain: [Fact],
+  near: Context,
+  far: Context,
+) -> Bool {
+  if direction == :up {
+    is_chain(facts, chain, near, far)
+  } else {
+    is_chain(facts, chain, far, near)
+  }
+}
+
+pub spec fn has_way(facts: Facts, direction: Direction, near: Context, far: Context) -> Bool {
+  if direction == :up { leads_to(facts, near, far) } else { leads_to(facts, far, near) }
+}
+
 // The nearest goal that's above or below the origin, or level with it, and a shortest chain between
 // the two, earliest first.
 pub fn find_nearest(
@@ -84,10 +104,28 @@ pub fn find_nearest(
   direction: Direction,
   is_goal: fn(Context) -> Bool,
 ) -> (Context, List<Fact>)? {
+  claim if result is some((goal, chain)) {
+    is_goal(goal) and is_way(facts, direction, chain, origin, goal)
+  }
+
+  claim every other: Context, trail: Trail {
+    if is_goal(other) and is_way(facts, direction, trail.facts, origin, other) {
+      result is some((_, chain)) and chain.size <= trail.facts.size
+    }
+  }
+
   var search = Search.new(origin, direction)
   while not search.is_over() {
+    invariant search.origin == origin
+      and search.direction == direction
+      and search.is_valid(facts, :everything)
+    invariant every other: Context {
+      if search.has_visited(other) { not is_goal(other) }
+    }
+
     next = search.reached_by.key_at(search.visited)
     if is_goal(next) {
+      proof the_rest_is_further(search, facts)
       way = search.way_back(next, facts, :everything)
       return (next, if direction == :up { way.reversed() } else { way })
     }
@@ -95,13 +133,32 @@ pub fn find_nearest(
     search.step(facts, :everything)
   }
 
+  proof the_rest_is_further(search, facts)
   none
 }
 
 // The origin, and every context that facts lead to from there.
 pub fn reachable(facts: Facts, origin: Context, direction: Direction) -> Set<Context> {
+  claim every other: Context {
+    result.has(other) == has_way(facts, direction, origin, other)
+  }
+
   var search = Search.new(origin, direction)
-  while not search.is_over() { search.step(facts, :everything) }
+  while not search.is_over() {
+    invariant search.origin == origin
+      and search.direction == direction
+      and search.is_valid(facts, :everything)
+
+    search.step(facts, :everything)
+  }
+
+  proof the_rest_is_further(search, facts)
+  prove every other: Context {
+    if search.reached_by.has(other) { has_way(facts, direction, origin, other) }
+  } by {
+    reached_has_way(search, facts, other)
+  }
+
   Set.of(search.reached_by.keys())
 }
 
@@ -183,15 +240,22 @@ fn Search.work_after_step(self, facts: Facts) -> Int {
   @work + 1 + facts.count_leaving(@reached_by.key_at(@visited), @direction)
 }
 
-fn Search.step(edit self, facts: Facts, scope: Scope) {
+// It's inline because it has several callers, and a call for each step slows find_chain down.
+inline fn Search.step(edit self, facts: Facts, scope: Scope) {
   proved require @is_valid(facts, scope) and not @is_over()
   claim @is_valid(facts, scope)
+  claim every other: Context {
+    if @has_visited(other) {
+      (old self).has_visited(other) or other == (old @reached_by).key_at(old @visited)
+    }
+  }
 
   @work = @work_after_step(facts)
   context = @reached_by.key_at(@visited)
   leaving = facts.leaving(context, @direction)
   for at, fact in leaving {
     invariant @is_valid(facts, scope) and @reached_by.position(context) == @visited
+    invariant every other: Context { @has_visited(other) == (old self).has_visited(other) }
     invariant every done in leaving[..at] {
       if scope.allows(done) { @has_followed(done) }
     }
@@ -290,5 +354,53 @@ proof fn each_fact_gains_one(
     each_fact_gains_one(search, facts, scope, chain[1..], chain[0].to, to)
   } else if search.direction == :down and search.has_visited(to) {
     each_fact_gains_one(search, facts, scope, chain[..last], from, chain[last].from)
+  }
+}
+
+// Every way to a context that hasn't been visited is as long as the way to the next in the queue.
+proof fn the_rest_is_further(search: Search, facts: Facts) {
+  require search.is_valid(facts, :everything)
+  claim every far: Context, trail: Trail {
+    if is_way(facts, search.direction, trail.facts, search.origin, far)
+        and not search.has_visited(far) {
+      not search.is_over()
+        and search.depth(search.reached_by.key_at(search.visited)) <= trail.facts.size
+    }
+  } by {
+    way_passes_the_queue(search, facts, trail.facts, search.origin, far)
+  }
+}
+
+proof fn way_passes_the_queue(
+  search: Search,
+  facts: Facts,
+  chain: [Fact],
+  near: Context,
+  far: Context,
+) {
+  require search.is_valid(facts, :everything), is_way(facts, search.direction, chain, near, far)
+  require search.reached_by.has(near), not search.has_visited(far)
+  claim not search.is_over()
+    and search.depth(search.reached_by.key_at(search.visited)) <= search.depth(near) + chain.size
+  decreases chain.size
+
+  if not search.has_visited(near) { return }
+  last = chain.size - 1
+  if search.direction == :up {
+    way_passes_the_queue(search, facts, chain[1..], chain[0].to, far)
+  } else {
+    way_passes_the_queue(search, facts, chain[..last], chain[last].from, far)
+  }
+}
+
+proof fn reached_has_way(search: Search, facts: Facts, context: Context) {
+  require search.is_valid(facts, :everything), search.reached_by.has(context)
+  claim has_way(facts, search.direction, search.origin, context)
+  decreases search.depth(context)
+
+  loops.chain_is_evidence(facts, [], context, context)
+  if search.reached_by[context] is some(fact) {
+    reached_has_way(search, facts, fact.start(search.direction))
+    loops.one_more_fact(facts, search.origin, fact, search.origin)
   }
 }

@@ -9,6 +9,7 @@ import ./chains {
   is_shortest_ordering, leads_to, precedes,
 }
 import ./dates { Bound, Date, Side }
+import ./dating { is_bound, is_evidence }
 import ./facts { Context, Fact, Facts, equation, observation }
 import ./levels { Levels }
 import ./limits { Limits }
@@ -41,6 +42,7 @@ pub type Sequence {
   claim has_no_loop(@facts)
   claim has_equations_both_ways(@facts)
   claim @levels.agree_with(@facts)
+  claim @limits.hold_for(@facts, @dates)
   claim every fact: Fact {
     if @facts.has(fact) { @contexts.has(fact.from) and @contexts.has(fact.to) }
   }
@@ -211,6 +213,9 @@ pub fn Sequence.withdraw_date(edit self, date: Date) fails Refusal {
 // The tightest date that bears on one side of a context, with a shortest chain that any date of
 // that year has. It's none if no date bears on that side.
 pub fn Sequence.bound(self, context: Context, side: Side) -> Bound? {
+  claim if result is some(bound) { is_evidence(@facts, @dates, context, side, bound) }
+  claim if result is none { is_bound(@facts, @dates, context, side, none) }
+
   find_bound(@facts, @dates, @limits, context, side)
 }
 

@@ -107,3 +107,22 @@ proof fn direct_links_are_enough(sequence: Sequence, deposits: [Deposit]) {
     if precedes(facts, a, b) { no_order_is_lost(sequence, deposits, j, i) }
   }
 }
+
+proof fn members_share_bounds(sequence: Sequence, deposit: Deposit) {
+  require is_group(sequence, deposit.contexts)
+  require is_bound(sequence.facts, sequence.dates, deposit.name(), :from, deposit.from)
+  require is_bound(sequence.facts, sequence.dates, deposit.name(), :by, deposit.by)
+  claim has_right_bounds(sequence, deposit)
+
+  (facts, name) = (sequence.facts, deposit.name())
+  loops.equality_is_an_equivalence(facts)
+  prove every member: Context, date: Date {
+    if deposit.contexts.has(member) { bears_on(facts, date, member) == bears_on(facts, date, name) }
+  } by {
+    prove are_one(facts, name, member) and are_one(facts, member, name)
+    loops.order_is_transitive(facts, name, member, date.context)
+    loops.order_is_transitive(facts, member, name, date.context)
+    loops.order_is_transitive(facts, date.context, name, member)
+    loops.order_is_transitive(facts, date.context, member, name)
+  }
+}
