@@ -1,7 +1,7 @@
 // The lines of an edit file, and what each has to do to a sequence. README.md describes the format.
 import ./strata/chains { are_one, has_detour, leads_to, precedes }
 import ./strata/dates { Date, Side, Year }
-import ./strata/dating { rule_out_date, rule_out_order }
+import ./strata/dating { rule_out_date, rule_out_fact }
 import ./strata/facts { Context, Fact, Facts, equation, observation }
 
 pub type Edit =
@@ -18,18 +18,18 @@ pub type Edit =
 pub spec fn is_allowed(facts: Facts, dates: Set<Date>, change: Edit) -> Bool {
   match change {
     :add_context(_) | :ask(_, _) | :ask_date(_) => true
-    :record(fact) => match fact.relation {
-      :before => not leads_to(facts, fact.to, fact.from)
-        and not rule_out_order(facts, dates, fact.from, fact.to)
-      :same_as => not precedes(facts, fact.from, fact.to)
-        and not precedes(facts, fact.to, fact.from)
-        and not rule_out_order(facts, dates, fact.from, fact.to)
-        and not rule_out_order(facts, dates, fact.to, fact.from)
-    }
+    :record(fact) => not makes_loop(facts, fact) and not rule_out_fact(facts, dates, fact)
     :withdraw(fact) => facts.has(fact)
     :separate(a, b) => are_one(facts, a, b) and not has_detour(facts, a, b)
     :add_date(date) => not rule_out_date(facts, dates, date)
     :withdraw_date(date) => dates.has(date)
+  }
+}
+
+spec fn makes_loop(facts: Facts, fact: Fact) -> Bool {
+  match fact.relation {
+    :before => leads_to(facts, fact.to, fact.from)
+    :same_as => precedes(facts, fact.from, fact.to) or precedes(facts, fact.to, fact.from)
   }
 }
 
@@ -42,6 +42,11 @@ pub spec fn stands_after(facts: Facts, change: Edit, fact: Fact) -> Bool {
     :withdraw(withdrawn) => facts.has(fact) and not is_same_record(fact, withdrawn)
     :separate(a, b) => facts.has(fact) and not is_same_record(fact, equation(a, b))
   }
+}
+
+// Whether a date stands once an edit has been applied.
+pub spec fn date_stands_after(dates: Set<Date>, change: Edit, date: Date) -> Bool {
+  change == :add_date(date) or (dates.has(date) and change != :withdraw_date(date))
 }
 
 spec fn is_same_record(a: Fact, b: Fact) -> Bool {

@@ -3,8 +3,8 @@
 // Applies a file of edits to an empty sequence, and prints the matrix.
 import cli
 import io
-import ./edits { Edit, is_allowed, is_introduced, stands_after }
-import ./strata/dates { Side }
+import ./edits { Edit, date_stands_after, is_allowed, is_introduced, stands_after }
+import ./strata/dates { Date, Side }
 import ./strata/facts { Context, Fact }
 import ./strata/matrix
 import ./strata/sequence { Refusal, Sequence }
@@ -58,6 +58,12 @@ fn apply(edit site: Sequence, change: Edit, edit answers: Text) fails Refusal {
   claim if succeeds {
     every fact: Fact {
       site.facts.has(fact) == stands_after((old site).facts, change, fact)
+    }
+  }
+
+  claim if succeeds {
+    every date: Date {
+      site.dates.has(date) == date_stands_after((old site).dates, change, date)
     }
   }
 

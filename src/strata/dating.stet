@@ -92,3 +92,27 @@ pub spec fn rule_out_order(
       and bears_on(facts, by, later)
   }
 }
+
+pub spec fn rule_out_fact(facts: Facts, dates: Set<Date>, added: Fact) -> Bool {
+  rule_out_order(facts, dates, added.from, added.to)
+    or (added.relation == :same_as and rule_out_order(facts, dates, added.to, added.from))
+}
+
+// No context's from bound is greater than its by bound.
+pub spec fn has_no_clash(facts: Facts, dates: Set<Date>) -> Bool {
+  every context: Context { not rule_out_order(facts, dates, context, context) }
+}
+
+// The from bound of `earlier` and the by bound of `later`, where the first is the greater.
+pub spec fn are_clashing_bounds(
+  facts: Facts,
+  dates: Set<Date>,
+  earlier: Context,
+  later: Context,
+  from: Bound,
+  by: Bound,
+) -> Bool {
+  is_evidence(facts, dates, earlier, :from, from)
+    and is_evidence(facts, dates, later, :by, by)
+    and from.date.year > by.date.year
+}

@@ -8,11 +8,15 @@ import ./chains {
   are_one, has_detour, has_equations_both_ways, has_no_loop, is_shortest_chain, is_shortest_detour,
   is_shortest_ordering, leads_to, precedes,
 }
+import ./clashes
 import ./dates { Bound, Date, Side }
-import ./dating { is_bound, is_evidence }
+import ./dating {
+  are_clashing_bounds, has_no_clash, is_bound, is_evidence, rule_out_date, rule_out_fact,
+  rule_out_order,
+}
 import ./facts { Context, Fact, Facts, equation, observation }
 import ./levels { Levels }
-import ./limits { Limits }
+import ./limits { Limits, limits_cover_bounds }
 import ./loops
 import ./search { find_chain }
 
@@ -40,12 +44,15 @@ pub type Sequence {
 }
   // No context is ever earlier than itself.
   claim has_no_loop(@facts)
+  // No context's from bound is ever greater than its by bound.
+  claim has_no_clash(@facts, @dates)
   claim has_equations_both_ways(@facts)
   claim @levels.agree_with(@facts)
   claim @limits.hold_for(@facts, @dates)
   claim every fact: Fact {
     if @facts.has(fact) { @contexts.has(fact.from) and @contexts.has(fact.to) }
   }
+  claim every date in @dates { @contexts.has(date.context) }
   // No context is ever lost.
   claim every method {
     every context in old @contexts { @contexts.has(context) }
@@ -58,7 +65,7 @@ spec fn adds_just(before: Set<Context>, after: Set<Context>, named: [Context]) -
 }
 
 pub fn Sequence.new() -> Sequence {
-  claim result.contexts.is_empty()
+  claim result.contexts.is_empty() and result.dates.is_empty()
 
   Sequence {
     contexts: Set(),
@@ -73,17 +80,25 @@ pub fn Sequence.new() -> Sequence {
 // name.
 pub fn Sequence.add_context(edit self, context: Context) {
   claim adds_just(old @contexts, @contexts, [context]) and identical(@facts, old @facts)
+  claim identical(@dates, old @dates)
 
   @contexts.add(context)
 }
 
 // Records that one context came before another, even if that already follows from other facts.
 pub fn Sequence.observe(edit self, earlier: Context, later: Context) fails Refusal {
-  claim fails == leads_to(old @facts, later, earlier)
-  claim if fails {
+  spec makes_loop = leads_to(old @facts, later, earlier)
+  claim fails == (makes_loop or rule_out_fact(old @facts, old @dates, observation(earlier, later)))
+  claim if makes_loop {
     fails :contradicts(chain) and is_shortest_chain(@facts, chain, later, earlier)
   }
 
+  claim if fails and not makes_loop {
+    fails :contradicts_bounds(from, by)
+      and are_clashing_bounds(@facts, @dates, earlier, later, from, by)
+  }
+
+  claim identical(@dates, old @dates)
   claim if fails { identical(self, old self) }
   claim if succeeds { adds_just(old @contexts, @contexts, [earlier, later]) }
   claim if succeeds {
@@ -94,6 +109,7 @@ pub fn Sequence.observe(edit self, earlier: Context, later: Context) fails Refus
 
   // A change that also makes a loop is refused as a loop, below.
   if @clashing_bounds(earlier, later) is some((from, by)) and not @is_earlier(later, earlier) {
+    proof clashes.clashing_contexts_are_apart(@facts, @dates, earlier, later)
     fail :contradicts_bounds(from, by)
   }
 
@@ -105,18 +121,32 @@ pub fn Sequence.observe(edit self, earlier: Context, later: Context) fails Refus
   @contexts.extend([earlier, later])
   @limits.add_fact(@facts, @dates, observation(earlier, later))
   @facts.add(observation(earlier, later))
+  proof clashes.only_harmful_facts_are_ruled_out(
+    old @facts,
+    @facts,
+    @dates,
+    observation(earlier, later),
+  )
   @levels.spread_if_crowded()
   proof loops.later_is_higher(@levels, @facts)
 }
 
 // Declares two contexts to be parts of one deposit. Each keeps its own observations.
 pub fn Sequence.equate(edit self, a: Context, b: Context) fails Refusal {
-  claim fails == (precedes(old @facts, a, b) or precedes(old @facts, b, a))
-  claim if fails {
+  spec makes_loop = precedes(old @facts, a, b) or precedes(old @facts, b, a)
+  claim fails == (makes_loop or rule_out_fact(old @facts, old @dates, equation(a, b)))
+  claim if makes_loop {
     fails :contradicts(chain)
       and (is_shortest_ordering(@facts, chain, a, b) or is_shortest_ordering(@facts, chain, b, a))
   }
 
+  claim if fails and not makes_loop {
+    fails :contradicts_bounds(from, by)
+      and (are_clashing_bounds(@facts, @dates, a, b, from, by)
+        or are_clashing_bounds(@facts, @dates, b, a, from, by))
+  }
+
+  claim identical(@dates, old @dates)
   claim if fails { identical(self, old self) }
   claim if succeeds { adds_just(old @contexts, @contexts, [a, b]) }
   claim if succeeds {
@@ -129,6 +159,7 @@ pub fn Sequence.equate(edit self, a: Context, b: Context) fails Refusal {
   (lower, higher) = if @levels.height(a) < @levels.height(b) { (a, b) } else { (b, a) }
   clash = @clashing_bounds(a, b) else @clashing_bounds(b, a)
   if clash is some((from, by)) and not @is_earlier(lower, higher) {
+    proof loops.later_is_higher(@levels, @facts)
     fail :contradicts_bounds(from, by)
   }
 
@@ -144,6 +175,7 @@ pub fn Sequence.equate(edit self, a: Context, b: Context) fails Refusal {
   @facts.add(equation(a, b))
   @limits.add_fact(@facts, @dates, equation(b, a))
   @facts.add(equation(b, a))
+  proof clashes.only_harmful_facts_are_ruled_out(old @facts, @facts, @dates, equation(a, b))
   @levels.spread_if_crowded()
   proof loops.later_is_higher(@levels, @facts)
 }
@@ -152,7 +184,7 @@ pub fn Sequence.equate(edit self, a: Context, b: Context) fails Refusal {
 pub fn Sequence.withdraw(edit self, withdrawn: Fact) fails Refusal {
   claim fails == not (old @facts).has(withdrawn)
   claim if fails { fails :not_recorded and identical(self, old self) }
-  claim identical(@contexts, old @contexts)
+  claim identical(@contexts, old @contexts) and identical(@dates, old @dates)
   claim if succeeds {
     every fact: Fact {
       is_mirror = withdrawn.relation == :same_as and fact == equation(withdrawn.to, withdrawn.from)
@@ -163,6 +195,7 @@ pub fn Sequence.withdraw(edit self, withdrawn: Fact) fails Refusal {
   if not @facts.has(withdrawn) { fail :not_recorded }
   @facts.remove(withdrawn)
   if withdrawn.relation == :same_as { @facts.remove(equation(withdrawn.to, withdrawn.from)) }
+  proof clashes.withdrawing_makes_no_clash(old @facts, @facts, @dates)
   proof loops.later_is_higher(@levels, @facts)
 }
 
@@ -176,7 +209,7 @@ pub fn Sequence.separate(edit self, a: Context, b: Context) fails Refusal {
   }
 
   claim if fails { identical(self, old self) }
-  claim identical(@contexts, old @contexts)
+  claim identical(@contexts, old @contexts) and identical(@dates, old @dates)
   claim if succeeds { not are_one(@facts, a, b) }
   claim if succeeds {
     every fact: Fact {
@@ -193,6 +226,28 @@ pub fn Sequence.separate(edit self, a: Context, b: Context) fails Refusal {
 
 // Records a date, even if a tighter one hides it.
 pub fn Sequence.add_date(edit self, date: Date) fails Refusal {
+  claim fails == rule_out_date(old @facts, old @dates, date)
+  claim if fails {
+    fails :contradicts_bound(bound)
+      and is_evidence(
+        @facts,
+        @dates,
+        date.context,
+        if date.side == :from { :by } else { :from },
+        bound,
+      )
+  }
+
+  claim if fails { identical(self, old self) }
+  claim identical(@facts, old @facts)
+  claim if succeeds { adds_just(old @contexts, @contexts, [date.context]) }
+  claim if succeeds {
+    every other: Date {
+      @dates.has(other) == ((old @dates).has(other) or other == date)
+    }
+  }
+
+  proof limits_cover_bounds(@limits, @facts, @dates)
   if not @limits.allow_date(date)
       and @bound(date.context, date.side.opposite()) is some(bound)
       and date.rules_out(bound.date.year) {
@@ -202,10 +257,18 @@ pub fn Sequence.add_date(edit self, date: Date) fails Refusal {
   @contexts.add(date.context)
   @limits.add_date(@facts, @dates, date)
   @dates.add(date)
+  proof clashes.only_harmful_dates_are_ruled_out(@facts, old @dates, @dates, date)
 }
 
 // Takes back one date, which has to stand on that very context.
 pub fn Sequence.withdraw_date(edit self, date: Date) fails Refusal {
+  claim fails == not (old @dates).has(date)
+  claim if fails { fails :not_recorded and identical(self, old self) }
+  claim identical(@contexts, old @contexts) and identical(@facts, old @facts)
+  claim every other: Date {
+    @dates.has(other) == ((old @dates).has(other) and other != date)
+  }
+
   if not @dates.has(date) { fail :not_recorded }
   @dates.swap_remove(date)
 }
@@ -249,6 +312,12 @@ pub fn Sequence.are_equated(self, a: Context, b: Context) -> Bool {
 
 // The from bound of one context and the by bound of another, if the first is the greater.
 fn Sequence.clashing_bounds(self, earlier: Context, later: Context) -> (Bound, Bound)? {
+  claim (result is not none) == rule_out_order(@facts, @dates, earlier, later)
+  claim if result is some((from, by)) {
+    are_clashing_bounds(@facts, @dates, earlier, later, from, by)
+  }
+
+  proof limits_cover_bounds(@limits, @facts, @dates)
   if @limits.allow_order(earlier, later) { return none }
   from = try @bound(earlier, :from)
   by = try @bound(later, :by)

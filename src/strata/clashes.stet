@@ -1,0 +1,193 @@
+// Proofs about which changes put a from bound above a by bound. There's no code here.
+import ./chains { Trail, are_one, has_equations_both_ways, is_chain, leads_to, precedes }
+import ./dates { Date, Year }
+import ./dating {
+  bears_on, clash, has_no_clash, is_bound, rule_out_date, rule_out_fact, rule_out_order,
+}
+import ./facts { Context, Fact, Facts, equation }
+import ./loops
+
+// What has_no_clash means for the bounds that a user sees.
+pub proof fn a_clash_is_crossed_bounds(
+  facts: Facts,
+  dates: Set<Date>,
+  context: Context,
+  from: Year,
+  by: Year,
+) {
+  require is_bound(facts, dates, context, :from, from), is_bound(facts, dates, context, :by, by)
+  claim (from > by) == rule_out_order(facts, dates, context, context)
+}
+
+spec fn adds_record(before: Facts, after: Facts, added: Fact) -> Bool {
+  every fact: Fact {
+    is_mirror = added.relation == :same_as and fact == equation(added.to, added.from)
+    after.has(fact) == (before.has(fact) or fact == added or is_mirror)
+  }
+}
+
+// A fact is ruled out just when adding it would leave some context with no possible year.
+pub proof fn only_harmful_facts_are_ruled_out(
+  before: Facts,
+  after: Facts,
+  dates: Set<Date>,
+  added: Fact,
+) {
+  require has_no_clash(before, dates), adds_record(before, after, added)
+  claim rule_out_fact(before, dates, added) == not has_no_clash(after, dates)
+
+  (a, b) = (added.from, added.to)
+  more_facts_lead_further(before, after)
+  prove if rule_out_order(before, dates, a, b) { rule_out_order(after, dates, b, b) } by {
+    prove every date: Date {
+      if leads_to(after, date.context, a) { leads_to(after, date.context, b) }
+    } by {
+      loops.one_more_fact(after, date.context, added, b)
+    }
+  }
+
+  prove if added.relation == :same_as and rule_out_order(before, dates, b, a) {
+    rule_out_order(after, dates, a, a)
+  } by {
+    prove every date: Date {
+      if leads_to(after, date.context, b) { leads_to(after, date.context, a) }
+    } by {
+      loops.one_more_fact(after, date.context, equation(b, a), a)
+    }
+  }
+
+  prove every from: Context, to: Context, trail: Trail {
+    if is_chain(after, trail.facts, from, to) { leads_with(before, added, from, to) }
+  } by {
+    new_chains_use_the_record(before, after, added, trail.facts, from, to)
+  }
+
+  prove every context: Context, from: Date, by: Date {
+    if dates.has(from)
+        and dates.has(by)
+        and clash(from, by)
+        and bears_on(after, from, context)
+        and bears_on(after, by, context) {
+      rule_out_fact(before, dates, added)
+    }
+  } by {
+    loops.order_is_transitive(after, from.context, context, by.context)
+    loops.chain_is_evidence(before, [], by.context, by.context)
+    prove leads_with(before, added, from.context, by.context)
+    prove not rule_out_order(before, dates, by.context, by.context)
+  }
+}
+
+// The same holds for a date.
+pub proof fn only_harmful_dates_are_ruled_out(
+  facts: Facts,
+  before: Set<Date>,
+  after: Set<Date>,
+  added: Date,
+) {
+  require has_no_clash(facts, before)
+  require every date: Date { after.has(date) == (before.has(date) or date == added) }
+  claim rule_out_date(facts, before, added) == not has_no_clash(facts, after)
+
+  loops.chain_is_evidence(facts, [], added.context, added.context)
+  prove if rule_out_date(facts, before, added) {
+    rule_out_order(facts, after, added.context, added.context)
+  }
+
+  prove every context: Context, from: Date, by: Date {
+    if after.has(from)
+        and after.has(by)
+        and clash(from, by)
+        and bears_on(facts, from, context)
+        and bears_on(facts, by, context) {
+      rule_out_date(facts, before, added)
+    }
+  } by {
+    loops.order_is_transitive(facts, from.context, context, by.context)
+    prove not rule_out_order(facts, before, context, context)
+  }
+}
+
+pub proof fn withdrawing_makes_no_clash(before: Facts, after: Facts, dates: Set<Date>) {
+  require has_no_clash(before, dates),
+    every fact: Fact {
+      if after.has(fact) { before.has(fact) }
+    }
+
+  claim has_no_clash(after, dates)
+
+  more_facts_lead_further(after, before)
+}
+
+// Equated contexts have the same bounds, so theirs can't clash.
+pub proof fn clashing_contexts_are_apart(
+  facts: Facts,
+  dates: Set<Date>,
+  earlier: Context,
+  later: Context,
+) {
+  require has_no_clash(facts, dates),
+    has_equations_both_ways(facts),
+    rule_out_order(facts, dates, earlier, later)
+  claim if leads_to(facts, later, earlier) { precedes(facts, later, earlier) }
+
+  loops.equality_is_an_equivalence(facts)
+  prove not rule_out_order(facts, dates, later, later)
+  prove not leads_to(facts, earlier, later) by {
+    prove every date: Date {
+      if leads_to(facts, earlier, later) and leads_to(facts, date.context, earlier) {
+        leads_to(facts, date.context, later)
+      }
+    } by {
+      loops.order_is_transitive(facts, date.context, earlier, later)
+    }
+  }
+
+  prove not are_one(facts, later, earlier)
+}
+
+proof fn more_facts_lead_further(fewer: Facts, more: Facts) {
+  require every fact: Fact {
+    if fewer.has(fact) { more.has(fact) }
+  }
+
+  claim every from: Context, to: Context {
+    if leads_to(fewer, from, to) { leads_to(more, from, to) }
+  }
+
+  prove every from: Context, to: Context, trail: Trail {
+    if is_chain(fewer, trail.facts, from, to) { is_chain(more, trail.facts, from, to) }
+  }
+}
+
+// The facts lead from one context to the other, if they may use the added record once.
+spec fn leads_with(facts: Facts, added: Fact, from: Context, to: Context) -> Bool {
+  leads_to(facts, from, to)
+    or (leads_to(facts, from, added.from) and leads_to(facts, added.to, to))
+    or (added.relation == :same_as
+      and leads_to(facts, from, added.to)
+      and leads_to(facts, added.from, to))
+}
+
+proof fn new_chains_use_the_record(
+  before: Facts,
+  after: Facts,
+  added: Fact,
+  chain: [Fact],
+  from: Context,
+  to: Context,
+) {
+  require adds_record(before, after, added), is_chain(after, chain, from, to)
+  claim leads_with(before, added, from, to)
+  decreases chain.size
+
+  loops.chain_is_evidence(before, [], from, from)
+  if chain.size == 0 { return }
+  first = chain[0]
+  new_chains_use_the_record(before, after, added, chain[1..], first.to, to)
+  if before.has(first) {
+    loops.one_more_fact(before, from, first, to)
+    loops.one_more_fact(before, from, first, added.from)
+    loops.one_more_fact(before, from, first, added.to)
+  }
+}
