@@ -73,8 +73,6 @@ pub proof fn only_harmful_facts_are_ruled_out(
   } by {
     loops.order_is_transitive(after, from.context, context, by.context)
     loops.chain_is_evidence(before, [], by.context, by.context)
-    prove leads_with(before, added, from.context, by.context)
-    prove not rule_out_order(before, dates, by.context, by.context)
   }
 }
 
@@ -90,9 +88,6 @@ pub proof fn only_harmful_dates_are_ruled_out(
   claim rule_out_date(facts, before, added) == not has_no_clash(facts, after)
 
   loops.chain_is_evidence(facts, [], added.context, added.context)
-  prove if rule_out_date(facts, before, added) {
-    rule_out_order(facts, after, added.context, added.context)
-  }
 
   prove every context: Context, from: Date, by: Date {
     if after.has(from)
@@ -104,7 +99,6 @@ pub proof fn only_harmful_dates_are_ruled_out(
     }
   } by {
     loops.order_is_transitive(facts, from.context, context, by.context)
-    prove not rule_out_order(facts, before, context, context)
   }
 }
 
@@ -115,8 +109,6 @@ pub proof fn withdrawing_makes_no_clash(before: Facts, after: Facts, dates: Set<
     }
 
   claim has_no_clash(after, dates)
-
-  more_facts_lead_further(after, before)
 }
 
 // Equated contexts have the same bounds, so theirs can't clash.
@@ -132,7 +124,6 @@ pub proof fn clashing_contexts_are_apart(
   claim if leads_to(facts, later, earlier) { precedes(facts, later, earlier) }
 
   loops.equality_is_an_equivalence(facts)
-  prove not rule_out_order(facts, dates, later, later)
   prove not leads_to(facts, earlier, later) by {
     prove every date: Date {
       if leads_to(facts, earlier, later) and leads_to(facts, date.context, earlier) {
@@ -142,8 +133,6 @@ pub proof fn clashing_contexts_are_apart(
       loops.order_is_transitive(facts, date.context, earlier, later)
     }
   }
-
-  prove not are_one(facts, later, earlier)
 }
 
 proof fn more_facts_lead_further(fewer: Facts, more: Facts) {
@@ -153,10 +142,6 @@ proof fn more_facts_lead_further(fewer: Facts, more: Facts) {
 
   claim every from: Context, to: Context {
     if leads_to(fewer, from, to) { leads_to(more, from, to) }
-  }
-
-  prove every from: Context, to: Context, trail: Trail {
-    if is_chain(fewer, trail.facts, from, to) { is_chain(more, trail.facts, from, to) }
   }
 }
 

@@ -119,7 +119,6 @@ proof fn members_share_bounds(sequence: Sequence, deposit: Deposit) {
   prove every member: Context, date: Date {
     if deposit.contexts.has(member) { bears_on(facts, date, member) == bears_on(facts, date, name) }
   } by {
-    prove are_one(facts, name, member) and are_one(facts, member, name)
     loops.order_is_transitive(facts, name, member, date.context)
     loops.order_is_transitive(facts, member, name, date.context)
     loops.order_is_transitive(facts, date.context, name, member)
