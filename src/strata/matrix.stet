@@ -169,7 +169,7 @@ fn unlinked_deposits(sequence: Sequence) -> List<Deposit> {
     every i in 0..j { deposits[i].name() != deposits[j].name() }
   }
 
-  prove every deposit in deposits { groups.has(deposit.contexts) }
+  proof sorting_keeps_the_partition(sequence, groups, deposits)
   deposits
 }
 

@@ -325,3 +325,21 @@ proof fn essential_links_are_direct(sequence: Sequence, groups: [List<Context>],
     essential_link_is_direct(sequence, groups, links, later, earlier)
   }
 }
+
+proof fn sorting_keeps_the_partition(
+  sequence: Sequence,
+  groups: [List<Context>],
+  deposits: [Deposit],
+) {
+  require is_partition(sequence, groups)
+  require every deposit in deposits { groups.has(deposit.contexts) }
+  require every group in groups {
+    any deposit in deposits { deposit.contexts == group }
+  }
+
+  require every j in 0..deposits.size {
+    every i in 0..j { deposits[i].name() != deposits[j].name() }
+  }
+
+  claim is_partition(sequence, deposits.map(deposit => deposit.contexts))
+}
