@@ -40,3 +40,5 @@ None.
   them.
 - A context that was never named is neither earlier nor later than any other.
 - A change that would both make a loop and contradict dates is refused as a loop.
+- A malformed line about a date is told the forms of date lines. Any other malformed line is told the
+  other forms.

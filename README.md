@@ -2,7 +2,8 @@
 
 A library that keeps the order of an excavation's contexts, and a command that applies a file of
 edits and prints the Harris matrix. Contexts can be equated and separated again. A change that would
-make a context earlier than itself is refused, with the chain of records that it contradicts.
+make a context earlier than itself is refused, with the chain of records that it contradicts. Dates
+from finds are carried through the sequence, and a change that contradicts them is refused too.
 
 ## The command
 
@@ -38,10 +39,30 @@ A line ends with LF, CR LF or CR.
 | `withdraw 12 before 11`, `withdraw 11 = 22` | Take back one record, whatever the others imply |
 | `ask 12 before 21` | Print whether the lines so far make 12 earlier than 21, and why |
 | `context 30` | Add a context that has no links yet |
+| `date 12 from 350`, `date 12 by 410` | 12 was formed in 350 or later, or in 410 or earlier |
+| `withdraw date 12 from 350`, or with `by` | Take back one date, from the context that it was put on |
+| `ask date 12` | Print the bounds that the lines so far give 12, and why |
 
 It exits with 0 if every edit was applied, and with 1 if some were refused and the rest applied. If
 the input can't be read or a line isn't an edit, it applies nothing and exits with 2. It exits with 3
 if the output can't be written, or quietly with 141 if a pipe's reader goes away.
+
+### Dates
+
+A year is digits, after a minus sign for BC, from -9999999 to 9999999. A context may have many dates.
+Its *from* bound is the greatest `from` year on itself, on a context that's equated with it or on an
+earlier one. Its *by* bound is the least `by` year on itself, on an equated one or on a later one.
+Dates never create order.
+
+A deposit's line ends with any bounds that it has, as in `11 = 22 after 12 (from 350, by 410)`.
+`ask date 11` prints a line for each, with the nearest date that sets it, or `when is 11? unknown`:
+
+    when is 11? from 350: date 12 from 350, 12 before 11
+    when is 11? by 410: 11 = 22, 22 before 21, date 21 by 410
+
+A date, an observation or an equation is refused if it would put a from bound above a by bound:
+
+    harris: line 5 is refused: it contradicts date 4 from 1200, 4 before 3, 2 before 1, date 1 by 1100
 
 ## The library
 
@@ -49,6 +70,7 @@ The library is the folder src/strata, which does no input or output. Copy it int
 from [sequence.stet](src/strata/sequence.stet).
 
 ```stet
+import ./strata/dates { formed_from }
 import ./strata/facts { observation }
 import ./strata/matrix
 import ./strata/sequence { Sequence }
@@ -64,6 +86,9 @@ fn main() {
     if refusal is :contradicts(chain) { Console.print("it contradicts {chain.size} records") }
   }
 
+  site.add_date(formed_from(12, 350))
+  if site.bound(21, :from) is some(bound) { Console.print("{bound.date.year}") }  // 350
+
   site.separate(11, 22)
   Console.print("{site.is_earlier(12, 21)}")  // false
 
@@ -75,24 +100,31 @@ fn main() {
 ## What's proved
 
 These hold for every sequence, and for every call that returns.
-[chains.stet](src/strata/chains.stet) defines "earlier" and "equated" for the proofs.
+[chains.stet](src/strata/chains.stet) defines "earlier" and "equated" for the proofs, and
+[dating.stet](src/strata/dating.stet) defines bounds and their evidence.
 
 Changes and questions, in [sequence.stet](src/strata/sequence.stet):
 
 - No context is ever earlier than itself.
-- An observation or an equation is refused just when the records already show the opposite: that the
-  later context is earlier than the other or equal to it, or that one of the two to be equated is
-  earlier. The refusal holds an unbroken chain of standing records that shows it.
+- An observation or an equation is refused as a loop just when the records already show the opposite:
+  that the later context is earlier than the other or equal to it, or that one of the two to be
+  equated is earlier. The refusal holds an unbroken chain of standing records that shows it.
+- No context's from bound is ever greater than its by bound. Apart from loops, a date, an observation
+  or an equation is refused just when it would make one so. The refusal holds the bounds that it
+  contradicts, with their evidence.
 - A separation is accepted just when the two contexts are equated, and wouldn't be without their own
   equation. After it they aren't equated, directly or through others. A refusal either says that they
   aren't equated, or holds the other equations that join them.
 - A withdrawal is refused just when its record doesn't stand.
 - A refused change leaves the sequence exactly as it was.
 - An accepted change adds or removes only the record that it names, and adds only the contexts that
-  it names. No context is ever lost.
+  it names. No context is ever lost, and no date is lost or moved until it's withdrawn.
 - `is_earlier`, `why_earlier` and `are_equated` say yes just when a chain of the records that stand
   says so. So no order outlives the observation or the equation that it depended on.
 - Where a refusal or `why_earlier` gives a chain, no shorter one shows the same.
+- `bound` gives exactly the bound that the standing records give, or none if they give none. Its
+  evidence is a standing date and an unbroken chain of standing records, and no date that gives the
+  same bound has a shorter chain.
 
 The matrix that `matrix.of` returns, in [matrix.stet](src/strata/matrix.stet):
 
@@ -102,6 +134,7 @@ The matrix that `matrix.of` returns, in [matrix.stet](src/strata/matrix.stet):
 - Two deposits are linked just when one is earlier than the other with nothing between them, and
   each link is listed once.
 - Following those links gives exactly the order of any two contexts, so hiding a link loses nothing.
+- Each deposit's bounds are exactly those of every context in it. Dates change no row or link.
 
 The command, in [main.stet](src/main.stet):
 
@@ -114,7 +147,8 @@ The proofs rely on the claims of Stet's standard library and its graph package.
 
 - That calls end, and without a panic. A few assumptions are checked as the code runs, such as that
   the matrix has no loop and that no number overflows. Scripts try up to 100,000 contexts.
-- That edits stay quick on deep sites, recorded in several orders. Questions have no test of speed.
+- That edits stay quick on deep sites, recorded in several orders, and that 10,000 contexts with a
+  tenth of them dated take under ten seconds. Questions and refusals have no test of speed.
 - The rest of the command: reading each line, taking the lines in turn, what it prints, and its exit
   code. It's run on generated files, and its answers, refusals and matrix are compared in full with
   what the library returns for the same calls. Input or output that fails has only fixed examples.
@@ -132,3 +166,10 @@ digging, and up to 5 s shuffled.
 Any one call may still go through the whole sequence. On 30,000 contexts, a far-reaching question
 took about 4 ms, and so did an edit that reversed the order of the site's two halves. The matrix's
 time grows with the square of the size, and a million contexts took 75 s.
+
+A date's time goes on the bounds that it tightens. With a tenth of the contexts dated, 10,000 took
+under 0.1 s and 100,000 about 1 s, with the dates first or shuffled. If the dates come last and each is
+tighter than the one before, the time grows with the square of the size: 10,000 contexts took up to
+3 s, and 50,000 took 49 s. On 10,000 contexts, `ask date` took up to 1 ms, or 3 ms if the record
+behind a bound had been withdrawn. A change that only fits because of a withdrawal has all bounds
+worked out again, which took up to 7 ms.
