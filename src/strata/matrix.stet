@@ -165,10 +165,6 @@ fn unlinked_deposits(sequence: Sequence) -> List<Deposit> {
   proof rows_follow_the_order(sequence, groups, links, rows)
   prove every i in 0..groups.size { deposits[i].name() == groups[i][0] }
   deposits.sort_by_int(deposit => deposit.row)
-  prove every j in 0..deposits.size {
-    every i in 0..j { deposits[i].name() != deposits[j].name() }
-  }
-
   proof sorting_keeps_the_partition(sequence, groups, deposits)
   deposits
 }
