@@ -1,7 +1,11 @@
 # Notes
 
 ## Open questions about the spec
-None.
+- Should a renumbering to a number in use ever be refused? The ticket that added `renumber` gives no
+  such refusal. But after `250 before 205`, renumbering 250 to 205 would make 205 earlier than itself,
+  and joining two contexts' dates can cross their bounds. Rules 1 and 9 forbid both, and rule 11 forbids
+  dropping a record to make room. So it's refused, just when `250 = 205` would be and in the same words,
+  and the record that's in the way has to be withdrawn first.
 
 ## Rules that must always hold
 1. No context is ever earlier than itself.
@@ -9,18 +13,23 @@ None.
    records that it contradicts.
 3. A refused change leaves everything as it was.
 4. Nothing that I recorded is lost or altered until I withdraw it, whatever is hidden, equated or
-   separated meanwhile. So a date stays on its own context, even while a tighter one hides it.
+   separated meanwhile. So a date stays on its own context, even while a tighter one hides it. The one
+   exception is that a renumbering changes the number in it.
 5. One context is earlier than another just when the records that stand today say so. So after a
    separation, the two are apart, and no order is left that depended on their being equal. Dates
    never create order.
 6. The matrix shows every link that can't be inferred from others, and no other link.
 7. Each context is in just one deposit of the matrix, with those that it's equated to, and in a row
    below all that's later.
-8. An accepted change adds only the contexts that it names.
+8. An accepted change adds only the contexts that it names, and only a renumbering removes one.
 9. No context's from bound is ever greater than its by bound, and a change is refused over dates only
    if it would make one so.
 10. Every bound shown is exactly what the records standing now give, and its evidence is made of those
     records.
+11. After a renumbering, every record that stood still stands, with the new number for the old one, and
+    there are no others.
+12. The old number is then in no record and nowhere in the matrix, and every other context is still
+    there. Renumbering a context to its own number changes nothing.
 
 ## Other rules
 - A context's number is a whole number. "12a" and "B/12" are refused, and 007 is context 7.
@@ -29,7 +38,7 @@ None.
 - Separating two contexts is refused while other equations join them. Withdrawing a single equation is
   always allowed, so a ring of them can be undone.
 - A context exists from the first accepted change that names it, and stays when its records are
-  withdrawn.
+  withdrawn. So it can still be renumbered then.
 - An observation or an equation that already follows from others is still recorded, and stands when
   those are withdrawn.
 - Withdrawing something that isn't recorded is refused, even if it follows from other records. So is
@@ -40,5 +49,6 @@ None.
   them.
 - A context that was never named is neither earlier nor later than any other.
 - A change that would both make a loop and contradict dates is refused as a loop.
-- A malformed line about a date is told the forms of date lines. Any other malformed line is told the
-  other forms.
+- A malformed line about a date is told the forms of date lines. One that begins with `renumber` is told
+  `renumber A to B`, even if only a number is wrong or a space is missing, as in `renumber250 to 205`.
+  Any other malformed line is told the other forms.
