@@ -1,5 +1,6 @@
 // The dates that finds give to contexts, and the bounds that follow from them.
 import ./facts { Context, Direction, Fact }
+import ./renumbering { are_dates_renumbered }
 
 // Negative for BC.
 pub type Year = Int where -9_999_999 <= it <= 9_999_999
@@ -45,4 +46,13 @@ pub fn Side.tightness(self, year: Year) -> Int {
 // Whether the date leaves no year for a context whose bound on the other side is `opposite`.
 pub fn Date.rules_out(self, opposite: Year) -> Bool {
   @side.tightness(@year) > @side.tightness(opposite)
+}
+
+// Moves one context's dates to another. Dates that become the same are kept once.
+pub fn renumber_dates(edit dates: Set<Date>, old_number: Context, new_number: Context) {
+  claim are_dates_renumbered(old dates, dates, old_number, new_number)
+
+  moved = dates.filter(date => date.context == old_number)
+  dates.remove_all(moved)
+  for date in moved { dates.add(Date { ..date, context: new_number }) }
 }

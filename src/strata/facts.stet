@@ -1,4 +1,5 @@
 // What excavators record, and a set of such records that can be looked up from either end.
+import ./renumbering { are_facts_renumbered }
 
 // The number that the excavators gave to a layer, a wall or a pit.
 pub type Context = Int where it >= 0
@@ -79,4 +80,24 @@ pub fn Facts.remove(edit self, fact: Fact) {
 
   if edit @index.get((fact.from, :up)) is some(facts) { facts.swap_remove(fact) }
   if edit @index.get((fact.to, :down)) is some(facts) { facts.swap_remove(fact) }
+}
+
+// Puts one number for another in every fact. Facts that become the same are kept once.
+pub fn Facts.renumber(edit self, old_number: Context, new_number: Context) {
+  proved require old_number != new_number
+  claim are_facts_renumbered(old self, self, old_number, new_number)
+
+  named = @leaving(old_number, :up) + @leaving(old_number, :down)
+  for fact in named {
+    @remove(fact)
+    @add(Fact {
+      from: if fact.from == old_number { new_number } else { fact.from },
+      relation: fact.relation,
+      to: if fact.to == old_number { new_number } else { fact.to },
+    })
+  }
+
+  // These sets are empty by now, but still have the memory for all that they held.
+  _ = @index.swap_remove((old_number, :up))
+  _ = @index.swap_remove((old_number, :down))
 }

@@ -22,6 +22,9 @@ pub fn Levels.new() -> Levels { Levels { heights: Map() } }
 // Every context starts at 0.
 pub fn Levels.height(self, context: Context) -> Int { @heights.get(context) else 0 }
 
+// For a context that's in no fact any more.
+pub fn Levels.forget(edit self, context: Context) { _ = @heights.swap_remove(context) }
+
 // How much closer the fact's ends could come. It's negative if the heights disagree with the fact.
 pub fn Levels.slack(self, fact: Fact) -> Int {
   @height(fact.to) - @height(fact.from) - if fact.relation == :before { 1 } else { 0 }

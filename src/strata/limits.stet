@@ -92,6 +92,12 @@ pub fn Limits.add_fact(edit self, facts: Facts, dates: Set<Date>, added: Fact) {
   @pass_on(facts, added, :by)
 }
 
+// For a context that's in no record any more, so that its number starts afresh if it's used again.
+pub fn Limits.forget(edit self, context: Context) {
+  _ = @years.swap_remove((context, :from))
+  _ = @years.swap_remove((context, :by))
+}
+
 fn Limits.pass_on(edit self, facts: Facts, fact: Fact, side: Side) {
   proved require @agree_with(facts)
 

@@ -1,5 +1,5 @@
-// Compares the library with a slow model that's written from SPEC.md and the rules for dates, and
-// calls none of its code.
+// Compares the library with a slow model that's written from SPEC.md and the rules for dates and
+// renumbering, and calls none of its code.
 import random
 import ./dates { Bound, Date, Side, Year }
 import ./facts { Fact, equation, observation }
@@ -153,6 +153,7 @@ type Change =
   | withdraw_observation
   | withdraw_equation
   | separate
+  | renumber
   | date_from
   | date_by
   | withdraw_from
@@ -164,7 +165,15 @@ fn date_of(change: Change, a: Size, b: Size) -> Date {
   Date { context: a, side, year: b - 2 }
 }
 
-// The model after a change, whatever that contradicts, or none if it withdraws what isn't there.
+fn renumbered(context: Int, a: Size, b: Size) -> Size {
+  if context == a { b } else { context }
+}
+
+fn renumbered_pairs(pairs: Set<Pair>, a: Size, b: Size) -> Set<Pair> {
+  Set.of(pairs.map(((x, y)) => (Int(renumbered(x, a, b)), Int(renumbered(y, a, b)))))
+}
+
+// The model after a change, whatever that contradicts, or none if it needs what isn't there.
 fn Model.after(self, change: Change, a: Size, b: Size) -> Model? {
   var next = copy self
   match change {
@@ -181,6 +190,14 @@ fn Model.after(self, change: Change, a: Size, b: Size) -> Model? {
     :withdraw_equation | :separate => {
       if not next.equations.swap_remove((a, b)) { return none }
       next.equations.swap_remove((b, a))
+    }
+    :renumber => {
+      if not @contexts.has(a) { return none }
+      next.contexts = Set.of(@contexts.map(context => Int(renumbered(context, a, b))))
+      next.observations = renumbered_pairs(@observations, a, b)
+      next.equations = renumbered_pairs(@equations, a, b)
+      next.dates =
+        Set.of(@dates.map(date => Date { ..date, context: renumbered(date.context, a, b) }))
     }
     :date_from | :date_by => {
       next.contexts.add(a)
@@ -206,6 +223,7 @@ fn apply(edit sequence: Sequence, change: Change, a: Size, b: Size) {
     :withdraw_observation => sequence.withdraw(observation(a, b))
     :withdraw_equation => sequence.withdraw(equation(a, b))
     :separate => sequence.separate(a, b)
+    :renumber => sequence.renumber(a, b)
     :date_from | :date_by => sequence.add_date(date_of(change, a, b))
     :withdraw_from | :withdraw_by => sequence.withdraw_date(date_of(change, a, b))
   }
@@ -224,16 +242,16 @@ fn step_both(edit sequence: Sequence, edit model: Model, change: Change, a: Size
     expect expected is none and sequence == before
     match refusal {
       :contradicts(chain) => expect model.is_shortest_chain(chain, b, a)
-        or (change == :equate and model.is_shortest_chain(chain, a, b))
+        or (change is :equate | :renumber and model.is_shortest_chain(chain, a, b))
       :contradicts_bound(bound) => {
         expect change is :date_from | :date_by
         expect model.is_evidence(bound, a, if change == :date_from { :by } else { :from })
       }
       :contradicts_bounds(from, by) => {
-        expect change is :observe | :equate and changed?.has_loop() == false
+        expect change is :observe | :equate | :renumber and changed?.has_loop() == false
         expect from.date.year > by.date.year
         expect (model.is_evidence(from, a, :from) and model.is_evidence(by, b, :by))
-          or (change == :equate
+          or (change is :equate | :renumber
             and model.is_evidence(from, b, :from)
             and model.is_evidence(by, a, :by))
       }
@@ -295,7 +313,7 @@ test "any edits agree with the model" (steps: List<(Change, Few, Few)>) {
 // The numbers with which a change would take back a record that stands.
 fn Model.withdrawable(self, change: Change) -> List<Pair> {
   match change {
-    :add | :observe | :equate | :date_from | :date_by => []
+    :add | :observe | :equate | :renumber | :date_from | :date_by => []
     :withdraw_observation => @observations.keys()
     :withdraw_equation | :separate => @equations.keys()
     :withdraw_from | :withdraw_by => @dates.filter_map(date => {
@@ -309,7 +327,8 @@ fn Model.withdrawable(self, change: Change) -> List<Pair> {
 test "a long run of edits agrees with the model" {
   has_dates = each(false, true)
   var rng = random.new(each(0..8)), sequence = Sequence.new(), model = Model { count: 7 }
-  changes = Change.all.filter(change => has_dates or Int(change) < Int(Change.date_from))
+  var changes = Change.all.filter(change => has_dates or Int(change) < Int(Change.date_from))
+  if each(false, true) { changes.retain(change => change != :renumber) }
   for _ in 0..300 {
     change = changes[rng.below(changes.size)]
     (a, b) = rng.choice(model.withdrawable(change)) else (rng.below(7), rng.below(7))
@@ -322,6 +341,7 @@ test "a long run of edits agrees with the model" {
 // site nearly full, and corrects it.
 test "corrections to a dated site agree with the model" {
   count = 9
+  has_renumbering = each(false, true)
   var rng = random.new(each(0..8)), sequence = Sequence.new(), model = Model { count }
   for _ in 0..150 {
     is_full = model.observations.size + model.equations.size + model.dates.size > 16
@@ -331,7 +351,8 @@ test "corrections to a dated site agree with the model" {
       [:observe, :observe, :observe, :equate, :date_from, :date_by]
     }
 
-    change = changes[rng.below(changes.size)]
+    is_renumbering = has_renumbering and rng.below(5) == 0
+    change = if is_renumbering { Change.renumber } else { changes[rng.below(changes.size)] }
     (a, b) = rng.choice(model.withdrawable(change)) else (rng.below(count), rng.below(count))
     step_both(edit sequence, edit model, change, a, b)
     expect_same(sequence, model)

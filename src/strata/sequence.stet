@@ -9,7 +9,7 @@ import ./chains {
   is_shortest_ordering, leads_to, precedes,
 }
 import ./clashes
-import ./dates { Bound, Date, Side }
+import ./dates { Bound, Date, Side, renumber_dates }
 import ./dating {
   are_clashing_bounds, has_no_clash, is_bound, is_evidence, rule_out_date, rule_out_fact,
   rule_out_order,
@@ -18,6 +18,7 @@ import ./facts { Context, Fact, Facts, equation, observation }
 import ./levels { Levels }
 import ./limits { Limits, limits_cover_bounds }
 import ./loops
+import ./renumbering { are_dates_renumbered, are_facts_renumbered }
 import ./search { find_chain }
 
 // Why a change was refused. A refused change leaves the sequence as it was.
@@ -27,8 +28,8 @@ pub type Refusal =
   | contradicts(List<Fact>)
   // The new date is beyond this bound, which is on its context's other side.
   | contradicts_bound(Bound)
-  // The new fact would carry the first of these, a from bound, to where the second, a by bound, is
-  // less. Each is a bound of one of the fact's contexts.
+  // The change would carry the first of these, a from bound, to where the second, a by bound, is
+  // less. Each is a bound of one of the change's two contexts.
   | contradicts_bounds(Bound, Bound)
   // These other equations would keep the two contexts together. The chain is a shortest one, and is
   // empty if a context was to be separated from itself.
@@ -53,8 +54,8 @@ pub type Sequence {
     if @facts.has(fact) { @contexts.has(fact.from) and @contexts.has(fact.to) }
   }
   claim every date in @dates { @contexts.has(date.context) }
-  // No context is ever lost.
-  claim every method {
+  // No context is ever lost, though one may be given another number.
+  claim every method except [renumber] {
     every context in old @contexts { @contexts.has(context) }
   }
 
@@ -271,6 +272,63 @@ pub fn Sequence.withdraw_date(edit self, date: Date) fails Refusal {
 
   if not @dates.has(date) { fail :not_recorded }
   @dates.swap_remove(date)
+}
+
+// Gives all of a context's records another number, which keeps any records that it has already. The
+// old number is then as though it had never been named.
+//
+// That makes one context of two, so it's refused wherever equating them would be, for the same
+// reason.
+pub fn Sequence.renumber(edit self, old_number: Context, new_number: Context) fails Refusal {
+  spec is_known = (old @contexts).has(old_number)
+  spec makes_loop =
+    precedes(old @facts, old_number, new_number) or precedes(old @facts, new_number, old_number)
+  spec makes_clash = rule_out_fact(old @facts, old @dates, equation(old_number, new_number))
+  claim fails == (not is_known or makes_loop or makes_clash)
+  claim if not is_known { fails :not_recorded }
+  claim if is_known and makes_loop {
+    fails :contradicts(chain)
+      and (is_shortest_ordering(@facts, chain, old_number, new_number)
+        or is_shortest_ordering(@facts, chain, new_number, old_number))
+  }
+
+  claim if is_known and makes_clash and not makes_loop {
+    fails :contradicts_bounds(from, by)
+      and (are_clashing_bounds(@facts, @dates, old_number, new_number, from, by)
+        or are_clashing_bounds(@facts, @dates, new_number, old_number, from, by))
+  }
+
+  claim if fails or old_number == new_number { identical(self, old self) }
+  claim if succeeds {
+    are_facts_renumbered(old @facts, @facts, old_number, new_number)
+  }
+
+  claim if succeeds {
+    are_dates_renumbered(old @dates, @dates, old_number, new_number)
+  }
+
+  claim if succeeds {
+    every context: Context {
+      @contexts.has(context)
+        == (context == new_number or (context != old_number and (old @contexts).has(context)))
+    }
+  }
+
+  if not @contexts.has(old_number) { fail :not_recorded }
+  if old_number == new_number { return }
+
+  // Equating the two gives them one height and the same limits, which outlast the equation. So the
+  // records fit the new number just as they did the old one.
+  link = equation(old_number, new_number)
+  was_recorded = @facts.has(link)
+  @equate(old_number, new_number)
+  if not was_recorded { @withdraw(link) }
+
+  @facts.renumber(old_number, new_number)
+  renumber_dates(edit @dates, old_number, new_number)
+  @contexts.swap_remove(old_number)
+  @levels.forget(old_number)
+  @limits.forget(old_number)
 }
 
 // The tightest date that bears on one side of a context, with a shortest chain that any date of

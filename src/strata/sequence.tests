@@ -199,6 +199,66 @@ test "a withdrawn record blocks nothing, and its limits go once they're in the w
   expect sequence.limits == Limits.exact(sequence.facts, sequence.dates)
 }
 
+test "a renumbered context takes its records with it, and its old number starts afresh" {
+  var sequence = observed([(3, 2), (2, 1)])
+  sequence.equate(2, 7)
+  sequence.add_date(formed_from(2, 100))
+  sequence.add_date(formed_by(1, 200))
+  sequence.renumber(2, 9)
+  expect sequence.contexts == Set.of([1, 3, 7, 9])
+  expect sequence.dates == Set.of([formed_from(9, 100), formed_by(1, 200)])
+  expect sequence.why_earlier(3, 1) == [observation(3, 9), observation(9, 1)]
+  expect sequence.are_equated(7, 9) and not sequence.are_equated(9, 2)
+  expect sequence.limits == Limits.exact(sequence.facts, sequence.dates)
+
+  sequence.observe(1, 2)
+  sequence.add_date(formed_from(2, 300))
+}
+
+test "a renumbering leaves an equation of the new number with itself only if one became that" {
+  var sequence = observed([(2, 1), (3, 1)])
+  (a, b) = each((2, 3), (3, 2), (2, 2), (3, 3), (1, 1))
+  sequence.equate(a, b)
+  sequence.renumber(2, 3)
+  expect sequence.facts.has(equation(3, 3)) == (a != 1)
+}
+
+test "a renumbering can't join two contexts that are in order" {
+  var sequence = observed([(3, 2), (2, 1)])
+  sequence.add_date(formed_by(3, 100))  // It's refused as a loop, though these would clash too.
+  sequence.add_date(formed_from(1, 200))
+  before = sequence
+  (a, b) = each((1, 3), (3, 1))
+  expect sequence.renumber(a, b) fails :contradicts(chain)
+    and chain == [observation(3, 2), observation(2, 1)]
+  expect sequence == before
+}
+
+test "a renumbering may bring two bounds together, but can't cross them" {
+  var sequence = observed([(4, 3), (2, 1)])
+  sequence.add_date(formed_from(4, 1100))
+  sequence.add_date(formed_from(4, 1101))
+  sequence.add_date(formed_by(1, 1100))
+  before = sequence
+  (a, b) = each((2, 3), (3, 2))
+  expect sequence.renumber(a, b) fails :contradicts_bounds(from, by)
+    and from == Bound { date: formed_from(4, 1101), chain: [observation(4, 3)] }
+    and by == Bound { date: formed_by(1, 1100), chain: [observation(2, 1)] }
+  expect sequence == before
+
+  sequence.withdraw_date(formed_from(4, 1101))
+  sequence.renumber(a, b)
+  expect sequence.is_earlier(4, 1)
+}
+
+test "only a context that exists can be renumbered, even to its own number" {
+  var sequence = observed([(2, 1)])
+  before = sequence
+  expect sequence.renumber(5, each(1, 5, 6)) fails :not_recorded
+  sequence.renumber(2, 2)
+  expect sequence == before
+}
+
 // An edit's time goes on the contexts that it moves, so the test below counts those.
 type Order = as_dug | shuffled | every_other_first
 
