@@ -3,6 +3,7 @@ import ./strata/chains { are_one, has_detour, leads_to, precedes }
 import ./strata/dates { Date, Side, Year }
 import ./strata/dating { rule_out_date, rule_out_fact }
 import ./strata/facts { Context, Fact, Facts, equation, observation }
+import ./strata/renumbering { yields_date, yields_fact }
 
 pub type Edit =
   | add_context(Context)
@@ -13,17 +14,28 @@ pub type Edit =
   | add_date(Date)
   | withdraw_date(Date)
   | ask_date(Context)
+  | renumber(Context, Context)
 
 // Whether the records leave room for an edit.
-pub spec fn is_allowed(facts: Facts, dates: Set<Date>, change: Edit) -> Bool {
+pub spec fn is_allowed(
+  contexts: Set<Context>,
+  facts: Facts,
+  dates: Set<Date>,
+  change: Edit,
+) -> Bool {
   match change {
     :add_context(_) | :ask(_, _) | :ask_date(_) => true
-    :record(fact) => not makes_loop(facts, fact) and not rule_out_fact(facts, dates, fact)
+    :record(fact) => fits(facts, dates, fact)
     :withdraw(fact) => facts.has(fact)
     :separate(a, b) => are_one(facts, a, b) and not has_detour(facts, a, b)
     :add_date(date) => not rule_out_date(facts, dates, date)
     :withdraw_date(date) => dates.has(date)
+    :renumber(a, b) => contexts.has(a) and fits(facts, dates, equation(a, b))
   }
+}
+
+spec fn fits(facts: Facts, dates: Set<Date>, fact: Fact) -> Bool {
+  not makes_loop(facts, fact) and not rule_out_fact(facts, dates, fact)
 }
 
 spec fn makes_loop(facts: Facts, fact: Fact) -> Bool {
@@ -41,11 +53,13 @@ pub spec fn stands_after(facts: Facts, change: Edit, fact: Fact) -> Bool {
     :record(added) => facts.has(fact) or is_same_record(fact, added)
     :withdraw(withdrawn) => facts.has(fact) and not is_same_record(fact, withdrawn)
     :separate(a, b) => facts.has(fact) and not is_same_record(fact, equation(a, b))
+    :renumber(a, b) => yields_fact(facts, a, b, fact)
   }
 }
 
 // Whether a date stands once an edit has been applied.
 pub spec fn date_stands_after(dates: Set<Date>, change: Edit, date: Date) -> Bool {
+  if change is :renumber(a, b) { return yields_date(dates, a, b, date) }
   change == :add_date(date) or (dates.has(date) and change != :withdraw_date(date))
 }
 
@@ -53,13 +67,15 @@ spec fn is_same_record(a: Fact, b: Fact) -> Bool {
   a == b or (b.relation == :same_as and a == equation(b.to, b.from))
 }
 
-// Whether an edit adds a context, if the sequence lacks it.
-pub spec fn is_introduced(change: Edit, context: Context) -> Bool {
+// Whether there's such a context once an edit has been applied.
+pub spec fn exists_after(contexts: Set<Context>, change: Edit, context: Context) -> Bool {
+  existed = contexts.has(context)
   match change {
-    :add_context(added) => context == added
-    :record(fact) => context == fact.from or context == fact.to
-    :add_date(date) => context == date.context
-    :withdraw(_) | :separate(_, _) | :ask(_, _) | :withdraw_date(_) | :ask_date(_) => false
+    :add_context(added) => existed or context == added
+    :record(fact) => existed or context == fact.from or context == fact.to
+    :add_date(date) => existed or context == date.context
+    :renumber(a, b) => (existed and context != a) or context == b
+    :withdraw(_) | :separate(_, _) | :ask(_, _) | :withdraw_date(_) | :ask_date(_) => existed
   }
 }
 
@@ -69,6 +85,7 @@ pub table Mistake | message: Str {
   too_large       | "a context's number can't be above 9223372036854775807"
   unknown_dating  | "expected 'date A from YEAR', 'date A by YEAR', 'withdraw date A from YEAR', 'withdraw date A by YEAR' or 'ask date A'"
   not_a_year      | "a year has to be made of digits, after a minus sign for BC, from -9999999 to 9999999"
+  bad_renumbering | "expected 'renumber A to B', where A and B are made of digits alone, and aren't above 9223372036854775807"
 }
 
 // Returns none for a line that's blank or only a comment. A comment may be in any encoding.
@@ -81,6 +98,10 @@ pub fn parse(line: [u8]) -> Edit? fails Mistake {
     ["withdraw", "date", context, side, year] => :withdraw_date(parse_date(context, side, year))
     ["ask", "date", context] => :ask_date(parse_context(context))
     ["date", ..] | ["withdraw" | "ask", "date", ..] => fail :unknown_dating
+    ["renumber", a, "to", b] => {
+      Edit.renumber(parse_context(a), parse_context(b)) catch _ { fail :bad_renumbering }
+    }
+    [first, ..] if first.starts_with("renumber") => fail :bad_renumbering
     ["withdraw", a, relation, b] => :withdraw(parse_fact(a, relation, b))
     ["separate", a, b] => :separate(parse_context(a), parse_context(b))
     ["ask", a, "before", b] => :ask(parse_context(a), parse_context(b))

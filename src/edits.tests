@@ -10,6 +10,7 @@ expect parse("ask 12 before 7") == :ask(12, 7)
 expect parse("date 12 from 350") == :add_date(formed_from(12, 350))
 expect parse("withdraw date 12 by -43") == :withdraw_date(formed_by(12, -43))
 expect parse("ask date 12") == :ask_date(12)
+expect parse("renumber 250 to 0205") == :renumber(250, 205)
 expect parse("") is none and parse("  # 1 before 2") is none and parse(['#', 0xff]) is none
 
 test "a line that isn't an edit is a mistake" {
@@ -36,6 +37,22 @@ test "a line about a date has to have one of its forms" {
   )
   expect parse(line) fails :unknown_dating
   expect parse(each("date -1 by 2", "ask date 1a")) fails :not_a_number
+}
+
+test "any other line that begins with renumber is told its form" {
+  line = each(
+    "renumber",
+    "renumber 2 3",
+    "renumber 2 to",
+    "renumber 2 as 3",
+    "renumber 2 to 3 to 4",
+    "renumber before 3",
+    "renumber 2a to 3",
+    "renumber 2 to -3",
+    "renumber 2 to 9223372036854775808",
+    "renumber2 to 3",
+  )
+  expect parse(line) fails :bad_renumbering
 }
 
 test "a year is digits, after a minus sign for BC, within its range" {

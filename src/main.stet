@@ -3,7 +3,7 @@
 // Applies a file of edits to an empty sequence, and prints the matrix.
 import cli
 import io
-import ./edits { Edit, date_stands_after, is_allowed, is_introduced, stands_after }
+import ./edits { Edit, date_stands_after, exists_after, is_allowed, stands_after }
 import ./strata/dates { Date, Side }
 import ./strata/facts { Context, Fact }
 import ./strata/matrix
@@ -15,6 +15,7 @@ import ./wording
 // Each line is one of these, where A and B are the numbers of contexts:
 //   A before B    withdraw A before B    ask A before B
 //   A = B         withdraw A = B         separate A B      context A
+//   renumber A to B
 //
 // Or one of these, where a YEAR that's BC has a minus sign:
 //   date A from YEAR    withdraw date A from YEAR    ask date A
@@ -53,7 +54,7 @@ fn read_edits(file: cli.File?) -> List<NumberedEdit>? {
 }
 
 fn apply(edit site: Sequence, change: Edit, edit answers: Text) fails Refusal {
-  claim succeeds == is_allowed((old site).facts, (old site).dates, change)
+  claim succeeds == is_allowed((old site).contexts, (old site).facts, (old site).dates, change)
   claim if fails { identical(site, old site) }
   claim if succeeds {
     every fact: Fact {
@@ -69,8 +70,7 @@ fn apply(edit site: Sequence, change: Edit, edit answers: Text) fails Refusal {
 
   claim if succeeds {
     every context: Context {
-      site.contexts.has(context)
-        == ((old site).contexts.has(context) or is_introduced(change, context))
+      site.contexts.has(context) == exists_after((old site).contexts, change, context)
     }
   }
 
@@ -84,6 +84,7 @@ fn apply(edit site: Sequence, change: Edit, edit answers: Text) fails Refusal {
     }
     :withdraw(fact) => site.withdraw(fact)
     :separate(a, b) => site.separate(a, b)
+    :renumber(a, b) => site.renumber(a, b)
     :ask(a, b) => answers.add(wording.answer(a, b, site.why_earlier(a, b)))
     :add_date(date) => site.add_date(date)
     :withdraw_date(date) => site.withdraw_date(date)

@@ -287,6 +287,216 @@ test "a year that's out of range stops the whole file" with scenarios {
   })
 }
 
+test "answers and the matrix use a context's new number" with scenarios {
+  input = """
+    12 before 11
+    22 before 21
+    11 = 22
+    date 11 from 350
+    renumber 11 to 31
+    ask 12 before 21
+    ask date 21
+    """
+  stdout = """
+    is 12 before 21? yes: 12 before 31, 31 = 22, 22 before 21
+    when is 21? from 350: date 31 from 350, 31 = 22, 22 before 21
+    row 1
+      21 after 22 (from 350)
+    row 2
+      22 = 31 after 12 (from 350)
+    row 3
+      12
+
+    """
+  with_tool(() => {
+    expect run_command("", input: input) == CommandResult { stdout }
+  })
+}
+
+test "a number that's in use keeps its records, and gains the renumbered ones" with scenarios {
+  input = """
+    250 before 204
+    date 250 from 260
+    206 before 205
+    date 204 by 410
+    ask 206 before 204
+    renumber 250 to 205
+    ask 206 before 204
+    ask date 250
+    """
+  stdout = """
+    is 206 before 204? no
+    is 206 before 204? yes: 206 before 205, 205 before 204
+    when is 250? unknown
+    row 1
+      204 after 205 (from 260, by 410)
+    row 2
+      205 after 206 (from 260, by 410)
+    row 3
+      206 (by 410)
+
+    """
+  with_tool(() => {
+    expect run_command("", input: input) == CommandResult { stdout }
+  })
+}
+
+test "records that become the same are one, and are withdrawn by the new number" with scenarios {
+  input = """
+    250 before 204
+    205 before 204
+    date 250 by 90
+    date 205 by 90
+    renumber 250 to 205
+    withdraw 205 before 204
+    withdraw date 205 by 90
+    withdraw 250 before 204
+    """
+  stdout = """
+    row 1
+      204
+      205
+
+    """
+  stderr = "harris: line 8 is refused: that isn't recorded\n"
+  with_tool(() => {
+    expect run_command("", input: input) == CommandResult { exit_code: 1, stdout, stderr }
+  })
+}
+
+test "hidden records are renumbered too" with scenarios {
+  input = """
+    3 before 2
+    2 before 1
+    3 before 1
+    date 3 from 100
+    date 3 from 200
+    renumber 3 to 9
+    withdraw 9 before 2
+    withdraw date 9 from 200
+    """
+  stdout = """
+    row 1
+      1 after 2, 9 (from 100)
+    row 2
+      2
+      9 (from 100)
+
+    """
+  with_tool(() => {
+    expect run_command("", input: input) == CommandResult { stdout }
+  })
+}
+
+test "an equation between the two numbers becomes one of the new number with itself"
+    with scenarios {
+  input = """
+    7 before 1
+    8 before 2
+    7 = 8
+    8 = 9
+    renumber 8 to 7
+    withdraw 7 = 7
+    separate 7 9
+    """
+  stdout = """
+    row 1
+      1 after 7
+      2 after 7
+      9
+    row 2
+      7
+
+    """
+  with_tool(() => {
+    expect run_command("", input: input) == CommandResult { stdout }
+  })
+}
+
+test "an old number may be used again, so two can be swapped" with scenarios {
+  input = """
+    2 before 1
+    date 1 from 1600
+    renumber 1 to 99
+    renumber 2 to 1
+    renumber 99 to 2
+    context 99
+    """
+  stdout = """
+    row 1
+      2 after 1 (from 1600)
+      99
+    row 2
+      1
+
+    """
+  with_tool(() => {
+    expect run_command("", input: input) == CommandResult { stdout }
+  })
+}
+
+test "a context may be renumbered to its own number, but not once it's gone" with scenarios {
+  input = """
+    2 before 1
+    context 5
+    renumber 2 to 2
+    renumber 5 to 6
+    renumber 5 to 7
+    """
+  stdout = """
+    row 1
+      1 after 2
+      6
+    row 2
+      2
+
+    """
+  stderr = "harris: line 5 is refused: that isn't recorded\n"
+  with_tool(() => {
+    expect run_command("", input: input) == CommandResult { exit_code: 1, stdout, stderr }
+  })
+}
+
+test "a malformed renumbering is told its form" with scenarios {
+  input = """
+    2 before 1
+    renumber 2 3
+    """
+  stderr = "harris: line 2: expected 'renumber A to B', where A and B are made of digits alone, and aren't above 9223372036854775807\n"
+  with_tool(() => {
+    expect run_command("", input: input) == CommandResult { exit_code: 2, stderr }
+  })
+}
+
+test "a renumbering that would make a loop or cross two bounds is refused" with scenarios {
+  input = """
+    250 before 204
+    204 before 205
+    date 250 from 300
+    date 7 by 200
+    renumber 250 to 205
+    renumber 7 to 204
+    """
+  stdout = """
+    row 1
+      7 (by 200)
+      205 after 204 (from 300)
+    row 2
+      204 after 250 (from 300)
+    row 3
+      250 (from 300)
+
+    """
+  stderr = """
+    harris: line 5 is refused: it contradicts 250 before 204, 204 before 205
+    harris: line 6 is refused: it contradicts date 250 from 300, 250 before 204, date 7 by 200
+
+    """
+  with_tool(() => {
+    expect run_command("", input: input) == CommandResult { exit_code: 1, stdout, stderr }
+  })
+}
+
 test "every mistake in a file is reported, and no matrix is printed" with scenarios {
   stderr = """
     harris: line 3: a context's number has to be made of digits alone
@@ -304,6 +514,7 @@ test "a missing file, and help" with scenarios {
     expect run_command("x")
       == CommandResult { exit_code: 2, stderr: "harris: \"x\": no such file or folder\n" }
     expect run_command("--help").stdout.contains("withdraw A before B")
+    expect run_command("--help").stdout.contains("renumber A to B")
   })
 }
 
@@ -325,6 +536,7 @@ type Verb =
   | withdraw_equation
   | separate
   | ask
+  | renumber
   | date_from
   | date_by
   | withdraw_from
@@ -366,6 +578,7 @@ fn Line.text(self) -> Text {
     :withdraw_equation => "withdraw {a} = {b}"
     :separate => "separate {a} {b}"
     :ask => "ask {a} before {b}"
+    :renumber => "renumber {a} to {b}"
     :date_from => "date {a} from {year}"
     :date_by => "date {a} by {year}"
     :withdraw_from => "withdraw date {a} from {year}"
@@ -425,6 +638,7 @@ fn Transcript.add(edit self, line: Line) {
       :withdraw_observation => @site.withdraw(observation(a, b))
       :withdraw_equation => @site.withdraw(equation(a, b))
       :separate => @site.separate(a, b)
+      :renumber => @site.renumber(a, b)
       :ask => {
         chain = @site.why_earlier(a, b) else []
         verdict = if @site.is_earlier(a, b) { "yes: {listed(chain)}" } else { "no" }
@@ -487,7 +701,8 @@ test "any file prints what the library returns for its lines" (lines: List<Line>
 test "a long file prints what the library returns for its lines" (seed: u64) with scenarios {
   var rng = random.new(seed), transcript = Transcript {}
   has_dates = each(false, true)
-  verbs = Verb.all.filter(verb => has_dates or Int(verb) < Int(Verb.date_from))
+  var verbs = Verb.all.filter(verb => has_dates or Int(verb) < Int(Verb.date_from))
+  if each(false, true) { verbs.retain(verb => verb != :renumber) }
   for _ in 0..150 {
     verb = verbs[rng.below(verbs.size)]
     layout = Layout.all[rng.below(Layout.all.size)]
