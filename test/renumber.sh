@@ -1,0 +1,55 @@
+#!/bin/sh
+# Runs the built program, $PROGRAM, on a dated site of 10,000 contexts with a hundred renumberings.
+# That has to take under ten seconds, and give the matrix of a site that was numbered rightly.
+set -eu
+count=10000
+
+# Prints the site's records, with one context in each hundred mistyped on this share of them. All
+# is under the topsoil, 0, so that one context is in very many records.
+site() {
+  awk -v n=$count -v share="$1" '
+    function typed(i) { return i % 100 == 0 && rand() < share ? n + i : i }
+    BEGIN {
+      srand(1)
+      for (i = 0; i < n; i += 100) if (share > 0) print "context", n + i
+      for (i = 1; i < n; i++) {
+        for (span = 1; span <= 3 && span <= i; span++) print typed(i), "before", typed(i - span)
+        print typed(i), "before", typed(0)
+      }
+      for (i = 0; i < n; i += 10) {
+        print "date", typed(i), "from", -i
+        print "date", typed(i), "by", 5 - i
+      }
+    }'
+}
+
+# Runs the file `in`, and checks its exit code and its matrix.
+expect_matrix() {
+  code=0
+  (ulimit -t 10; "$PROGRAM" in > out 2> err) || code=$?
+  [ $code = "$1" ]
+  cmp expected out
+}
+
+site 0 > right
+"$PROGRAM" right > expected
+
+# If the slip is on every sheet, the right number is new. Otherwise it's in use.
+for share in 1 0.5; do
+  site $share > in
+  awk -v n=$count 'BEGIN { for (i = 0; i < n; i += 100) print "renumber", n + i, "to", i }' >> in
+  expect_matrix 0
+done
+
+# The topsoil is renumbered a hundred times, and ends with the number that it had.
+cp right in
+awk -v n=$count 'BEGIN {
+  for (i = 0; i < 100; i++) print "renumber", i * n, "to", (i + 1) % 100 * n
+}' >> in
+expect_matrix 0
+
+# Each of these would close a loop through most of the site.
+cp right in
+awk -v n=$count 'BEGIN { for (i = 1; i <= 100; i++) print "renumber", i, "to", n - i }' >> in
+expect_matrix 1
+[ "$(grep -c 'is refused: it contradicts' err)" -eq 100 ]
