@@ -6,6 +6,9 @@ import ./dating {
 }
 import ./facts { Context, Fact, Facts, equation }
 import ./loops
+import ./renumbering {
+  are_dates_renumbered, are_facts_renumbered, date_after, fact_after, number_after,
+}
 
 // What has_no_clash means for the bounds that a user sees.
 pub proof fn a_clash_is_crossed_bounds(
@@ -102,6 +105,59 @@ pub proof fn only_harmful_dates_are_ruled_out(
   }
 }
 
+// Renumbering a to b would leave some context with no possible year just when equating them would.
+pub proof fn only_harmful_renumberings_are_ruled_out(
+  before: Facts,
+  after: Facts,
+  dates_before: Set<Date>,
+  dates_after: Set<Date>,
+  a: Context,
+  b: Context,
+) {
+  require has_no_clash(before, dates_before)
+  require are_facts_renumbered(before, after, a, b),
+    are_dates_renumbered(dates_before, dates_after, a, b)
+  claim rule_out_fact(before, dates_before, equation(a, b)) == not has_no_clash(after, dates_after)
+
+  prove if rule_out_fact(before, dates_before, equation(a, b)) {
+    rule_out_order(after, dates_after, b, b)
+  } by {
+    loops.renumbering_keeps_order(before, after, a, b)
+    prove every date: Date {
+      if dates_before.has(date) and (bears_on(before, date, a) or bears_on(before, date, b)) {
+        dates_after.has(date_after(date, a, b)) and bears_on(after, date_after(date, a, b), b)
+      }
+    }
+  }
+
+  prove every from: Context, to: Context, trail: Trail {
+    if is_chain(after, trail.facts, number_after(from, a, b), number_after(to, a, b)) {
+      leads_with(before, equation(a, b), from, to)
+    }
+  } by {
+    renumbered_chains_use_the_equation(before, after, a, b, trail.facts, from, to)
+  }
+
+  prove every context: Context, from: Date, by: Date {
+    if dates_before.has(from)
+        and dates_before.has(by)
+        and clash(from, by)
+        and bears_on(after, date_after(from, a, b), context)
+        and bears_on(after, date_after(by, a, b), context) {
+      rule_out_fact(before, dates_before, equation(a, b))
+    }
+  } by {
+    loops.order_is_transitive(
+      after,
+      number_after(from.context, a, b),
+      context,
+      number_after(by.context, a, b),
+    )
+    prove leads_with(before, equation(a, b), from.context, by.context)
+    loops.chain_is_evidence(before, [], by.context, by.context)
+  }
+}
+
 pub proof fn withdrawing_makes_no_clash(before: Facts, after: Facts, dates: Set<Date>) {
   require has_no_clash(before, dates),
     every fact: Fact {
@@ -174,5 +230,35 @@ proof fn new_chains_use_the_record(
     loops.one_more_fact(before, from, first, to)
     loops.one_more_fact(before, from, first, added.from)
     loops.one_more_fact(before, from, first, added.to)
+  }
+}
+
+proof fn renumbered_chains_use_the_equation(
+  before: Facts,
+  after: Facts,
+  a: Context,
+  b: Context,
+  chain: [Fact],
+  from: Context,
+  to: Context,
+) {
+  require are_facts_renumbered(before, after, a, b)
+  require is_chain(after, chain, number_after(from, a, b), number_after(to, a, b))
+  claim leads_with(before, equation(a, b), from, to)
+  decreases chain.size
+
+  loops.chain_is_evidence(before, [], from, from)
+  loops.chain_is_evidence(before, [], to, to)
+  if chain.size == 0 { return }
+  prove after.has(chain[0])
+  prove every first: Fact {
+    if before.has(first) and fact_after(first, a, b) == chain[0] {
+      leads_with(before, equation(a, b), from, to)
+    }
+  } by {
+    renumbered_chains_use_the_equation(before, after, a, b, chain[1..], first.to, to)
+    loops.one_more_fact(before, from, first, to)
+    loops.one_more_fact(before, from, first, a)
+    loops.one_more_fact(before, from, first, b)
   }
 }

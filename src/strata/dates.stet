@@ -1,6 +1,6 @@
 // The dates that finds give to contexts, and the bounds that follow from them.
 import ./facts { Context, Direction, Fact }
-import ./renumbering { are_dates_renumbered }
+import ./renumbering { are_dates_renumbered, date_after }
 
 // Negative for BC.
 pub type Year = Int where -9_999_999 <= it <= 9_999_999
@@ -54,5 +54,18 @@ pub fn renumber_dates(edit dates: Set<Date>, old_number: Context, new_number: Co
 
   moved = dates.filter(date => date.context == old_number)
   dates.remove_all(moved)
-  for date in moved { dates.add(Date { ..date, context: new_number }) }
+  for date in moved {
+    invariant every other: Date {
+      source = Date { ..other, context: old_number }
+      dates.has(other)
+        == (((old dates).has(other) and other.context != old_number)
+          or (other.context == new_number and moved.has(source) and not _rest.has(source)))
+    }
+
+    dates.add(Date { ..date, context: new_number })
+  }
+
+  prove every date: Date {
+    if (old dates).has(date) { dates.has(date_after(date, old_number, new_number)) }
+  }
 }

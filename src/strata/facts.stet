@@ -1,5 +1,5 @@
 // What excavators record, and a set of such records that can be looked up from either end.
-import ./renumbering { are_facts_renumbered }
+import ./renumbering { are_facts_renumbered, fact_after }
 
 // The number that the excavators gave to a layer, a wall or a pit.
 pub type Context = Int where it >= 0
@@ -88,7 +88,13 @@ pub fn Facts.renumber(edit self, old_number: Context, new_number: Context) {
   claim are_facts_renumbered(old self, self, old_number, new_number)
 
   named = @leaving(old_number, :up) + @leaving(old_number, :down)
-  for fact in named {
+  for at, fact in named {
+    invariant every other: Fact {
+      @has(other)
+        == (((old self).has(other) and not named[..at].has(other))
+          or any done in named[..at] { fact_after(done, old_number, new_number) == other })
+    }
+
     @remove(fact)
     @add(Fact {
       from: if fact.from == old_number { new_number } else { fact.from },

@@ -4,6 +4,7 @@
 import ./chains { leads_to }
 import ./facts { Context, Direction, Fact, Facts }
 import ./loops
+import ./renumbering { are_facts_renumbered }
 import ./rising { is_rising }
 
 // The room that spreading leaves between two heights, for contexts that are found there later.
@@ -23,7 +24,13 @@ pub fn Levels.new() -> Levels { Levels { heights: Map() } }
 pub fn Levels.height(self, context: Context) -> Int { @heights.get(context) else 0 }
 
 // For a context that's in no fact any more.
-pub fn Levels.forget(edit self, context: Context) { _ = @heights.swap_remove(context) }
+pub fn Levels.forget(edit self, context: Context) {
+  claim every other: Context {
+    other == context or @height(other) == (old self).height(other)
+  }
+
+  _ = @heights.swap_remove(context)
+}
 
 // How much closer the fact's ends could come. It's negative if the heights disagree with the fact.
 pub fn Levels.slack(self, fact: Fact) -> Int {
@@ -222,4 +229,22 @@ spec fn Push.is_passed_on(self, levels: Levels, facts: Facts, visiting: Context?
 
 spec fn Push.keeps(self, levels: Levels, fact: Fact) -> Bool {
   @distance(fact.start(@direction)) - @distance(fact.end(@direction)) <= exact_slack(levels, fact)
+}
+
+// Heights still agree with the facts once a is renumbered to b, if the two were level.
+pub proof fn heights_survive_renumbering(
+  levels: Levels,
+  kept: Levels,
+  before: Facts,
+  after: Facts,
+  a: Context,
+  b: Context,
+) {
+  require levels.agree_with(before), are_facts_renumbered(before, after, a, b)
+  require a != b, levels.height(a) == levels.height(b)
+  require every context: Context {
+    context == a or kept.height(context) == levels.height(context)
+  }
+
+  claim kept.agree_with(after)
 }

@@ -8,6 +8,7 @@ import ./dates { Date, Side, Year }
 import ./dating { bears_on, carries, is_bound }
 import ./facts { Context, Fact, Facts }
 import ./loops
+import ./renumbering { are_dates_renumbered, are_facts_renumbered }
 
 pub type Limits { years: Map<(Context, Side), Year> }
 
@@ -94,6 +95,10 @@ pub fn Limits.add_fact(edit self, facts: Facts, dates: Set<Date>, added: Fact) {
 
 // For a context that's in no record any more, so that its number starts afresh if it's used again.
 pub fn Limits.forget(edit self, context: Context) {
+  claim every other: Context, side: Side {
+    other == context or @year(other, side) == (old self).year(other, side)
+  }
+
   _ = @years.swap_remove((context, :from))
   _ = @years.swap_remove((context, :by))
 }
@@ -184,6 +189,28 @@ pub proof fn limits_cover_bounds(limits: Limits, facts: Facts, dates: Set<Date>)
   } by {
     chains_pass_limits_on(limits, facts, trail.facts, date, context)
   }
+}
+
+// Limits still hold once a is renumbered to b, if the two had the same ones.
+pub proof fn limits_survive_renumbering(
+  limits: Limits,
+  kept: Limits,
+  before: Facts,
+  after: Facts,
+  dates_before: Set<Date>,
+  dates_after: Set<Date>,
+  a: Context,
+  b: Context,
+) {
+  require limits.hold_for(before, dates_before)
+  require are_facts_renumbered(before, after, a, b),
+    are_dates_renumbered(dates_before, dates_after, a, b)
+  require a != b, every side: Side { limits.year(a, side) == limits.year(b, side) }
+  require every context: Context, side: Side {
+    context == a or kept.year(context, side) == limits.year(context, side)
+  }
+
+  claim kept.hold_for(after, dates_after)
 }
 
 proof fn chains_pass_limits_on(

@@ -15,8 +15,8 @@ import ./dating {
   rule_out_order,
 }
 import ./facts { Context, Fact, Facts, equation, observation }
-import ./levels { Levels }
-import ./limits { Limits, limits_cover_bounds }
+import ./levels { Levels, heights_survive_renumbering }
+import ./limits { Limits, limits_cover_bounds, limits_survive_renumbering }
 import ./loops
 import ./renumbering { are_dates_renumbered, are_facts_renumbered }
 import ./search { find_chain }
@@ -322,13 +322,37 @@ pub fn Sequence.renumber(edit self, old_number: Context, new_number: Context) fa
   link = equation(old_number, new_number)
   was_recorded = @facts.has(link)
   @equate(old_number, new_number)
+  prove @facts.has(link) and @facts.has(equation(new_number, old_number))
+  prove @levels.height(old_number) == @levels.height(new_number)
+  prove every side: Side {
+    @limits.year(old_number, side) == @limits.year(new_number, side)
+  }
+
   if not was_recorded { @withdraw(link) }
+  spec ready = self
 
   @facts.renumber(old_number, new_number)
   renumber_dates(edit @dates, old_number, new_number)
   @contexts.swap_remove(old_number)
   @levels.forget(old_number)
   @limits.forget(old_number)
+  prove are_facts_renumbered(old @facts, @facts, old_number, new_number)
+  proof heights_survive_renumbering(
+    ready.levels, @levels, ready.facts, @facts, old_number, new_number,
+  )
+  proof limits_survive_renumbering(
+    ready.limits, @limits, ready.facts, @facts, ready.dates, @dates, old_number, new_number,
+  )
+  proof loops.later_is_higher(@levels, @facts)
+  proof loops.renumbering_keeps_equations_both_ways(old @facts, @facts, old_number, new_number)
+  proof clashes.only_harmful_renumberings_are_ruled_out(
+    old @facts,
+    @facts,
+    old @dates,
+    @dates,
+    old_number,
+    new_number,
+  )
 }
 
 // The tightest date that bears on one side of a context, with a shortest chain that any date of
