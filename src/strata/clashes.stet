@@ -153,7 +153,6 @@ pub proof fn only_harmful_renumberings_are_ruled_out(
       context,
       number_after(by.context, a, b),
     )
-    prove leads_with(before, equation(a, b), from.context, by.context)
     loops.chain_is_evidence(before, [], by.context, by.context)
   }
 }
@@ -250,7 +249,6 @@ proof fn renumbered_chains_use_the_equation(
   loops.chain_is_evidence(before, [], from, from)
   loops.chain_is_evidence(before, [], to, to)
   if chain.size == 0 { return }
-  prove after.has(chain[0])
   prove every first: Fact {
     if before.has(first) and fact_after(first, a, b) == chain[0] {
       leads_with(before, equation(a, b), from, to)

@@ -169,7 +169,6 @@ pub proof fn renumbering_keeps_order(before: Facts, after: Facts, a: Context, b:
   } by {
     chain = trail.facts.map(fact => fact_after(fact, a, b))
     chain_is_evidence(after, chain, number_after(from, a, b), number_after(to, a, b))
-    prove is_chain(after, chain, number_after(from, a, b), number_after(to, a, b))
   }
 }
 
@@ -181,11 +180,4 @@ pub proof fn renumbering_keeps_equations_both_ways(
 ) {
   require has_equations_both_ways(before), are_facts_renumbered(before, after, a, b)
   claim has_equations_both_ways(after)
-
-  prove every fact: Fact {
-    if before.has(fact) and fact.relation == :same_as {
-      mirror = equation(fact.to, fact.from)
-      before.has(mirror) and after.has(fact_after(mirror, a, b))
-    }
-  }
 }
