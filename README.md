@@ -39,6 +39,7 @@ A line ends with LF, CR LF or CR.
 | `withdraw 12 before 11`, `withdraw 11 = 22` | Take back one record, whatever the others imply |
 | `ask 12 before 21` | Print whether the lines so far make 12 earlier than 21, and why |
 | `context 30` | Add a context that has no links yet |
+| `renumber 250 to 205` | Correct a mistyped number, in every record that has it |
 | `date 12 from 350`, `date 12 by 410` | 12 was formed in 350 or later, or in 410 or earlier |
 | `withdraw date 12 from 350`, or with `by` | Take back one date, from the context that it was put on |
 | `ask date 12` | Print the bounds that the lines so far give 12, and why |
@@ -63,6 +64,17 @@ A deposit's line ends with any bounds that it has, as in `11 = 22 after 12 (from
 A date, an observation or an equation is refused if it would put a from bound above a by bound:
 
     harris: line 5 is refused: it contradicts date 4 from 1200, 4 before 3, 2 before 1, date 1 by 1100
+
+### Renumbering
+
+`renumber 250 to 205` makes every observation, equation and date on 250 name 205 instead, hidden ones
+included. If 205 is in use, it keeps its own records too. Records that become the same are one, and an
+equation between the two becomes `205 = 205`. Afterwards 250 is as though it had never been named.
+
+It's refused if there's no context 250. It's also refused wherever `250 = 205` would be, since it would
+make a loop or put a from bound above a by bound. Withdraw the record that's wrong, and renumber then:
+
+    harris: line 5 is refused: it contradicts 250 before 204, 204 before 205
 
 ## The library
 
@@ -92,7 +104,8 @@ fn main() {
   site.separate(11, 22)
   Console.print("{site.is_earlier(12, 21)}")  // false
 
-  site.withdraw(observation(22, 21))
+  site.renumber(22, 32)
+  site.withdraw(observation(32, 21))
   for deposit in matrix.of(site) { Console.print("{deposit.contexts} after {deposit.directly_after}") }
 }
 ```
@@ -100,8 +113,9 @@ fn main() {
 ## What's proved
 
 These hold for every sequence, and for every call that returns.
-[chains.stet](src/strata/chains.stet) defines "earlier" and "equated" for the proofs, and
-[dating.stet](src/strata/dating.stet) defines bounds and their evidence.
+[chains.stet](src/strata/chains.stet) defines "earlier" and "equated" for the proofs,
+[dating.stet](src/strata/dating.stet) defines bounds and their evidence, and
+[renumbering.stet](src/strata/renumbering.stet) defines what a renumbering does to records.
 
 Changes and questions, in [sequence.stet](src/strata/sequence.stet):
 
@@ -116,9 +130,16 @@ Changes and questions, in [sequence.stet](src/strata/sequence.stet):
   equation. After it they aren't equated, directly or through others. A refusal either says that they
   aren't equated, or holds the other equations that join them.
 - A withdrawal is refused just when its record doesn't stand.
-- A refused change leaves the sequence exactly as it was.
-- An accepted change adds or removes only the record that it names, and adds only the contexts that
-  it names. No context is ever lost, and no date is lost or moved until it's withdrawn.
+- A renumbering is refused just when the old number isn't a context, or the renumbered records would
+  make a loop or put a from bound above a by bound. For those two, the refusal holds what it would for
+  an equation.
+- A refused change leaves the sequence exactly as it was, and so does renumbering a context to its own
+  number.
+- After any other renumbering, every record that stood still stands, with the new number for the old
+  one, and there are no others. The old number is in no record and is no longer a context. The new one
+  is, and no other context comes or goes.
+- Any other accepted change adds or removes only the record that it names, and adds only the contexts
+  that it names. It loses no context, and moves no date.
 - `is_earlier`, `why_earlier` and `are_equated` say yes just when a chain of the records that stand
   says so. So no order outlives the observation or the equation that it depended on.
 - Where a refusal or `why_earlier` gives a chain, no shorter one shows the same.
@@ -138,8 +159,8 @@ The matrix that `matrix.of` returns, in [matrix.stet](src/strata/matrix.stet):
 
 The command, in [main.stet](src/main.stet):
 
-- Once a line has been read as an edit, it's accepted or refused by the rules above, and changes just
-  the records and contexts that it names.
+- Once a line has been read as an edit, it's accepted or refused by the rules above, and changes
+  records and contexts just as they say.
 
 The proofs rely on the claims of Stet's standard library and its graph package.
 
@@ -148,7 +169,8 @@ The proofs rely on the claims of Stet's standard library and its graph package.
 - That calls end, and without a panic. A few assumptions are checked as the code runs, such as that
   the matrix has no loop and that no number overflows. Scripts try up to 100,000 contexts.
 - That edits stay quick on deep sites, recorded in several orders, and that 10,000 contexts with a
-  tenth of them dated take under ten seconds. Questions and refusals have no test of speed.
+  tenth of them dated take under ten seconds, even with a hundred renumberings. Questions, and refusals
+  of other edits, have no test of speed.
 - The rest of the command: reading each line, taking the lines in turn, what it prints, and its exit
   code. It's run on generated files, and its answers, refusals and matrix are compared in full with
   what the library returns for the same calls. Input or output that fails has only fixed examples.
@@ -173,3 +195,7 @@ tighter than the one before, the time grows with the square of the size: 10,000 
 3 s, and 50,000 took 49 s. On 10,000 contexts, `ask date` took up to 1 ms, or 3 ms if the record
 behind a bound had been withdrawn. A change that only fits because of a withdrawal has all bounds
 worked out again, which took up to 7 ms.
+
+A renumbering costs an equation, and then goes through the context's own records and all the site's
+dates. On 10,000 dated contexts, a hundred of them added up to 0.3 s, which was when most were refused.
+Renumbering every context added under 0.1 s there, and about 5 s on 100,000.
