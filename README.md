@@ -120,29 +120,30 @@ These hold for every sequence, and for every call that returns.
 Changes and questions, in [sequence.stet](src/strata/sequence.stet):
 
 - No context is ever earlier than itself.
-- An observation or an equation is refused as a loop just when the records already show the opposite:
-  that the later context is earlier than the other or equal to it, or that one of the two to be
-  equated is earlier. The refusal holds an unbroken chain of standing records that shows it.
+- `A before B` is refused as a loop just when B is already earlier than A, is equated with it, or is A
+  itself. `A = B` is refused as a loop just when one of them is already earlier than the other. The
+  refusal holds an unbroken chain of standing records that shows it.
 - No context's from bound is ever greater than its by bound. Apart from loops, a date, an observation
   or an equation is refused just when it would make one so. The refusal holds the bounds that it
   contradicts, with their evidence.
 - A separation is accepted just when the two contexts are equated, and wouldn't be without their own
   equation. After it they aren't equated, directly or through others. A refusal either says that they
-  aren't equated, or holds the other equations that join them.
+  aren't equated, or holds a chain of other equations that joins them.
 - A withdrawal is refused just when its record doesn't stand.
 - A renumbering is refused just when the old number isn't a context, or the renumbered records would
-  make a loop or put a from bound above a by bound. For those two, the refusal holds what it would for
-  an equation.
+  make a loop or put a from bound above a by bound. A refusal over a loop or over bounds holds the
+  evidence against equating the two contexts.
 - A refused change leaves the sequence exactly as it was, and so does renumbering a context to its own
   number.
-- After any other renumbering, every record that stood still stands, with the new number for the old
-  one, and there are no others. The old number is in no record and is no longer a context. The new one
-  is, and no other context comes or goes.
-- Any other accepted change adds or removes only the record that it names, and adds only the contexts
-  that it names. It loses no context, and moves no date.
+- After a context is given a different number, every record that stood still stands, with the new
+  number for the old one, and there are no others. The old number is in no record and is no longer a
+  context. The new one is a context, and no other comes or goes.
+- Apart from renumbering, an accepted change adds or removes the record that it names, and no other.
+  It adds only the contexts that it names, loses no context, and moves no date.
 - `is_earlier`, `why_earlier` and `are_equated` say yes just when a chain of the records that stand
   says so. So no order outlives the observation or the equation that it depended on.
-- Where a refusal or `why_earlier` gives a chain, no shorter one shows the same.
+- Where a refusal or `why_earlier` gives a chain, no shorter one shows the same. There may be other
+  chains, so withdrawing one of its records doesn't always change the outcome.
 - `bound` gives exactly the bound that the standing records give, or none if they give none. Its
   evidence is a standing date and an unbroken chain of standing records, and no date that gives the
   same bound has a shorter chain.
@@ -150,8 +151,8 @@ Changes and questions, in [sequence.stet](src/strata/sequence.stet):
 The matrix that `matrix.of` returns, in [matrix.stet](src/strata/matrix.stet):
 
 - Each context is in just one deposit, with those that it's equated to and no others.
-- Each deposit is in a row below all that's later, and no lower than that makes it. Deposits are
-  listed by row, and then by their lowest numbers.
+- A deposit is in row 1 if nothing is later, and otherwise one row below the lowest deposit that's
+  later. Deposits are listed by row, and then by their lowest numbers.
 - Two deposits are linked just when one is earlier than the other with nothing between them, and
   each link is listed once.
 - Following those links gives exactly the order of any two contexts, so hiding a link loses nothing.
@@ -160,7 +161,8 @@ The matrix that `matrix.of` returns, in [matrix.stet](src/strata/matrix.stet):
 The command, in [main.stet](src/main.stet):
 
 - Once a line has been read as an edit, it's accepted or refused by the rules above, and changes
-  records and contexts just as they say.
+  records and contexts just as they say. The answers, reasons and matrix that the command prints are
+  only tested.
 
 The proofs rely on the claims of Stet's standard library and its graph package.
 
@@ -169,8 +171,8 @@ The proofs rely on the claims of Stet's standard library and its graph package.
 - That calls end, and without a panic. A few assumptions are checked as the code runs, such as that
   the matrix has no loop and that no number overflows. Scripts try up to 100,000 contexts.
 - That edits stay quick on deep sites, recorded in several orders, and that 10,000 contexts with a
-  tenth of them dated take under ten seconds, even with a hundred renumberings. Questions, and refusals
-  of other edits, have no test of speed.
+  tenth of them dated take under ten seconds, even with a hundred renumberings. There's no test of
+  speed for questions, for changing dates to other years, or for refusals other than of renumberings.
 - The rest of the command: reading each line, taking the lines in turn, what it prints, and its exit
   code. It's run on generated files, and its answers, refusals and matrix are compared in full with
   what the library returns for the same calls. Input or output that fails has only fixed examples.
