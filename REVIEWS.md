@@ -15,6 +15,8 @@
 - README.md's library example, in a new project with a copy of src/strata.
 - The time of 31 shapes of site with 10,000 contexts, and 16 of them with 100,000. These included
   joining two trenches, renumbering every context, and withdrawing and remaking every record.
+  At 100,000, the three that revised dates were stopped at 120 s (question 1), and three whose dates came
+  last, each tighter than the one before, took 64 to 78 s, as README.md warns. The rest took under 6 s.
 
 ### For the owner to decide
 README.md or NOTES.md names each of these gaps, so they aren't counted as bugs.
