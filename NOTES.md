@@ -1,11 +1,7 @@
 # Notes
 
 ## Open questions about the spec
-- Should a renumbering to a number in use ever be refused? The ticket that added `renumber` gives no
-  such refusal. But after `250 before 205`, renumbering 250 to 205 would make 205 earlier than itself,
-  and joining two contexts' dates can cross their bounds. Rules 1 and 9 forbid both, and rule 11 forbids
-  dropping a record to make room. So it's refused, just when `250 = 205` would be and in the same words,
-  and the record that's in the way has to be withdrawn first.
+None.
 
 ## Rules that must always hold
 1. No context is ever earlier than itself.

@@ -71,10 +71,20 @@ A date, an observation or an equation is refused if it would put a from bound ab
 included. If 205 is in use, it keeps its own records too. Records that become the same are one, and an
 equation between the two becomes `205 = 205`. Afterwards 250 is as though it had never been named.
 
-It's refused if there's no context 250. It's also refused wherever `250 = 205` would be, since it would
-make a loop or put a from bound above a by bound. Withdraw the record that's wrong, and renumber then:
+It's refused if there's no context 250. Otherwise it's refused just when `250 = 205` would be, and in
+the same words, since it would make a loop or put a from bound above a by bound. Withdraw the record
+that's wrong, and renumber then:
 
     harris: line 5 is refused: it contradicts 250 before 204, 204 before 205
+
+**Mend the first refusal before you trust the matrix.** A refused line changes nothing, and later lines
+apply as though it weren't there. So one that counts on a refused renumbering can join two different
+contexts, with no message of its own:
+
+    1 before 2
+    3 before 4
+    renumber 1 to 2   # Refused, so 1 is still there.
+    renumber 3 to 1   # Accepted, and joins 3 to that 1.
 
 ## The library
 

@@ -497,6 +497,213 @@ test "a renumbering that would make a loop or cross two bounds is refused" with 
   })
 }
 
+test "a withdrawn date leaves the bounds that the other dates give" with scenarios {
+  input = """
+    3 before 2
+    2 before 1
+    date 2 from 190
+    date 3 from 1900
+    ask date 1
+    withdraw date 3 from 1900
+    ask date 1
+    ask date 2
+    ask date 3
+    """
+  stdout = """
+    when is 1? from 1900: date 3 from 1900, 3 before 2, 2 before 1
+    when is 1? from 190: date 2 from 190, 2 before 1
+    when is 2? from 190: date 2 from 190
+    when is 3? unknown
+    row 1
+      1 after 2 (from 190)
+    row 2
+      2 after 3 (from 190)
+    row 3
+      3
+
+    """
+  with_tool(() => {
+    expect run_command("", input: input) == CommandResult { stdout }
+  })
+}
+
+test "a withdrawn observation cuts a date off only where no other chain carries it" with scenarios {
+  input = """
+    4 before 2
+    4 before 3
+    2 before 1
+    3 before 1
+    date 4 from 500
+    withdraw 4 before 2
+    ask date 2
+    ask date 1
+    date 2 by 100
+    date 1 by 100
+    """
+  stdout = """
+    when is 2? unknown
+    when is 1? from 500: date 4 from 500, 4 before 3, 3 before 1
+    row 1
+      1 after 2, 3 (from 500)
+    row 2
+      2 (by 100)
+      3 after 4 (from 500)
+    row 3
+      4 (from 500)
+
+    """
+  stderr = "harris: line 10 is refused: it contradicts date 4 from 500, 4 before 3, 3 before 1\n"
+  with_tool(() => {
+    expect run_command("", input: input) == CommandResult { exit_code: 1, stdout, stderr }
+  })
+}
+
+test "a separation cuts a date off from a whole ring of equations" with scenarios {
+  input = """
+    1 = 2
+    2 = 3
+    3 = 1
+    4 before 2
+    date 9 by 60
+    9 = 1
+    ask date 4
+    separate 1 9
+    ask date 3
+    ask date 4
+    date 4 from 300
+    """
+  stdout = """
+    when is 4? by 60: 4 before 2, 2 = 1, 1 = 9, date 9 by 60
+    when is 3? unknown
+    when is 4? unknown
+    row 1
+      1 = 2 = 3 after 4 (from 300)
+      9 (by 60)
+    row 2
+      4 (from 300)
+
+    """
+  with_tool(() => {
+    expect run_command("", input: input) == CommandResult { stdout }
+  })
+}
+
+test "the next of a context's many dates takes over from a withdrawn one" with scenarios {
+  input = """
+    3 before 2
+    2 before 1
+    date 3 from 10
+    date 3 from 11
+    date 3 from 12
+    date 1 by 22
+    date 1 by 21
+    date 1 by 20
+    date 2 from 21
+    withdraw date 1 by 20
+    withdraw date 3 from 12
+    ask date 2
+    date 2 from 21
+    """
+  stdout = """
+    when is 2? from 11: date 3 from 11, 3 before 2
+    when is 2? by 21: 2 before 1, date 1 by 21
+    row 1
+      1 after 2 (from 21, by 21)
+    row 2
+      2 after 3 (from 21, by 21)
+    row 3
+      3 (from 11, by 21)
+
+    """
+  stderr = "harris: line 9 is refused: it contradicts 2 before 1, date 1 by 20\n"
+  with_tool(() => {
+    expect run_command("", input: input) == CommandResult { exit_code: 1, stdout, stderr }
+  })
+}
+
+test "dates can be revised past the ones that were withdrawn" with scenarios {
+  input = """
+    date 0 from 0
+    date 0 by 5
+    date 10 from -10
+    date 10 by -5
+    5 before 0
+    10 before 5
+    withdraw date 0 from 0
+    withdraw date 0 by 5
+    date 0 from 6
+    date 0 by 8
+    withdraw date 10 from -10
+    withdraw date 10 by -5
+    ask date 10
+    date 10 from -4
+    date 10 by -2
+    """
+  stdout = """
+    when is 10? by 8: 10 before 5, 5 before 0, date 0 by 8
+    row 1
+      0 after 5 (from 6, by 8)
+    row 2
+      5 after 10 (from -4, by 8)
+    row 3
+      10 (from -4, by -2)
+
+    """
+  with_tool(() => {
+    expect run_command("", input: input) == CommandResult { stdout }
+  })
+}
+
+test "a renumbered date takes over from a withdrawn one of the same year" with scenarios {
+  input = """
+    3 before 2
+    2 before 1
+    date 3 from 70
+    date 2 from 70
+    withdraw date 2 from 70
+    renumber 3 to 8
+    date 3 by 50
+    1 before 3
+    ask date 1
+    """
+  stdout = """
+    when is 1? from 70: date 8 from 70, 8 before 2, 2 before 1
+    row 1
+      1 after 2 (from 70)
+      3 (by 50)
+    row 2
+      2 after 8 (from 70)
+    row 3
+      8 (from 70)
+
+    """
+  stderr = "harris: line 8 is refused: it contradicts date 8 from 70, 8 before 2, 2 before 1, date 3 by 50\n"
+  with_tool(() => {
+    expect run_command("", input: input) == CommandResult { exit_code: 1, stdout, stderr }
+  })
+}
+
+test "lines after a refused renumbering apply as though it weren't there" with scenarios {
+  input = """
+    1 before 2
+    3 before 4
+    renumber 1 to 2
+    renumber 3 to 1
+    """
+  stdout = """
+    row 1
+      2 after 1
+      4 after 1
+    row 2
+      1
+
+    """
+  stderr = "harris: line 3 is refused: it contradicts 1 before 2\n"
+  with_tool(() => {
+    expect run_command("", input: input) == CommandResult { exit_code: 1, stdout, stderr }
+  })
+}
+
 test "every mistake in a file is reported, and no matrix is printed" with scenarios {
   stderr = """
     harris: line 3: a context's number has to be made of digits alone
