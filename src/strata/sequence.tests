@@ -259,6 +259,46 @@ test "only a context that exists can be renumbered, even to its own number" {
   expect sequence == before
 }
 
+test "a sequence equals its copy again once a new record is withdrawn" {
+  var sequence = observed([(2, 1)])
+  sequence.add_context(3)
+  saved = sequence
+  if each(true, false) {
+    sequence.add_date(formed_from(2, 350))
+    expect sequence != saved
+    sequence.withdraw_date(formed_from(2, 350))
+  } else {
+    sequence.observe(1, 3)
+    expect sequence != saved and sequence.facts != saved.facts
+    sequence.withdraw(observation(1, 3))
+  }
+
+  expect sequence.facts == saved.facts
+  expect sequence == saved
+}
+
+test "neither the order of the records nor that of an equation's numbers matters to equality" {
+  var one = observed([(3, 2), (3, 1), (2, 1)]), other = observed([(2, 1), (3, 1), (3, 2)])
+  expect one == other
+  one.equate(1, 4)
+  other.equate(4, 1)
+  expect one == other
+}
+
+test "a hidden record makes two sequences unequal, and so does a context with no records" {
+  var sequence = observed([(3, 2), (2, 1)])
+  sequence.add_date(formed_from(3, 350))
+  saved = sequence
+  match each(0..4) {
+    0 => sequence.observe(3, 1)
+    1 => sequence.add_date(formed_from(2, 100))
+    2 => sequence.equate(2, 2)
+    else => sequence.add_context(4)
+  }
+
+  expect sequence != saved and saved != sequence
+}
+
 // An edit's time goes on the contexts that it moves, so the test below counts those.
 type Order = as_dug | shuffled | every_other_first
 
