@@ -26,6 +26,8 @@ None.
     there are no others.
 12. The old number is then in no record and nowhere in the matrix, and every other context is still
     there. Renumbering a context to its own number changes nothing.
+13. Two sequences are equal just when they have the same contexts and the same standing records, however
+    they came by them.
 
 ## Other rules
 - A context's number is a whole number. "12a" and "B/12" are refused, and 007 is context 7.

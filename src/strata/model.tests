@@ -270,7 +270,24 @@ fn step_both(edit sequence: Sequence, edit model: Model, change: Change, a: Size
     return
   }
 
-  model = expected else panic("the change should have been refused")
+  next = expected else panic("the change should have been refused")
+  expect (sequence == before) == (next == model)
+  expect (sequence.facts == before.facts)
+    == (next.observations == model.observations and next.equations == model.equations)
+  model = next
+}
+
+// A sequence that has only ever had the model's records, and got them in another order.
+fn Model.fair_copy(self) -> Sequence {
+  var sequence = Sequence.new()
+  for date in @dates { sequence.add_date(date) }
+  for (a, b) in @observations.keys().sorted() { sequence.observe(a, b) }
+  for (a, b) in @equations {
+    if a <= b { sequence.equate(a, b) }
+  }
+
+  for context in @contexts { sequence.add_context(context) }
+  sequence
 }
 
 fn expect_same(sequence: Sequence, model: Model) {
@@ -289,6 +306,7 @@ fn expect_same(sequence: Sequence, model: Model) {
   }
 
   expect sequence.dates == model.dates
+  expect sequence == model.fair_copy()
   for side in Side.all {
     for context, year in model.bounds(side) {
       found = sequence.bound(context, side)
