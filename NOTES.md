@@ -44,7 +44,7 @@ None.
 - Equating a context with itself is accepted, and changes no order. Separating it from itself is
   refused.
 - A chain that explains a refusal or an answer is a shortest one. If several tie, it may be any of
-  them.
+  them, so two equal sequences may give different ones.
 - A context that was never named is neither earlier nor later than any other.
 - A change that would both make a loop and contradict dates is refused as a loop.
 - A malformed line about a date is told the forms of date lines. One that begins with `renumber` is told

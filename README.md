@@ -120,6 +120,11 @@ fn main() {
 }
 ```
 
+Two sequences are `==` just when they have the same contexts and the same standing records, so a copy
+serves to check for unsaved changes. Their `facts`, the observations and equations, compare in the
+same way. A hidden record counts, and so does a context with no records. `1 = 2` and `2 = 1` are the
+same record.
+
 ## What's proved
 
 These hold for every sequence, and for every call that returns.
@@ -157,6 +162,8 @@ Changes and questions, in [sequence.stet](src/strata/sequence.stet):
 - `bound` gives exactly the bound that the standing records give, or none if they give none. Its
   evidence is a standing date and an unbroken chain of standing records, and no date that gives the
   same bound has a shorter chain.
+- Two sequences are equal just when they have the same contexts and the same standing records. Their
+  `facts` are equal just when they hold the same observations and equations.
 
 The matrix that `matrix.of` returns, in [matrix.stet](src/strata/matrix.stet):
 

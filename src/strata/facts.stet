@@ -45,6 +45,23 @@ pub type Facts { index: Index }
       == (fact.start(direction) == context and is_listed(@index, fact.from, :up, fact))
   }
 
+// The index keeps an empty set where facts were removed, and that doesn't count.
+Facts is Equal {
+  fn equals(self, other: Self) -> Bool {
+    claim result == every fact: Fact { @has(fact) == other.has(fact) }
+
+    @has_all(other) and other.has_all(self)
+  }
+}
+
+fn Facts.has_all(self, other: Facts) -> Bool {
+  claim result == every fact: Fact {
+    if other.has(fact) { @has(fact) }
+  }
+
+  other.index.all((_, listed) => listed.all(fact => @has(fact)))
+}
+
 pub fn Facts.new() -> Facts {
   claim every fact: Fact { not result.has(fact) }
 

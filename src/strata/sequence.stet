@@ -59,16 +59,16 @@ pub type Sequence {
     every context in old @contexts { @contexts.has(context) }
   }
 
-// Two sequences are equal just when they have the same contexts and the same standing records.
-pub proof fn only_records_are_compared(a: Sequence, b: Sequence) {
-  spec have_same_contexts = every context: Context {
-    a.contexts.has(context) == b.contexts.has(context)
-  }
+// Only contexts and standing records count. The other fields depend on how those came about.
+Sequence is Equal {
+  fn equals(self, other: Self) -> Bool {
+    claim result
+      == (every context: Context { @contexts.has(context) == other.contexts.has(context) }
+        and every fact: Fact { @facts.has(fact) == other.facts.has(fact) }
+        and every date: Date { @dates.has(date) == other.dates.has(date) })
 
-  spec have_same_facts = every fact: Fact { a.facts.has(fact) == b.facts.has(fact) }
-  spec have_same_dates = every date: Date { a.dates.has(date) == b.dates.has(date) }
-  claim (a.facts == b.facts) == have_same_facts
-  claim (a == b) == (have_same_contexts and have_same_facts and have_same_dates)
+    @contexts == other.contexts and @facts == other.facts and @dates == other.dates
+  }
 }
 
 spec fn adds_just(before: Set<Context>, after: Set<Context>, named: [Context]) -> Bool {
