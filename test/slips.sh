@@ -41,3 +41,37 @@ expect_no_trace "a date that's cut off by a withdrawn observation"
 
 printf '10000 = 9999\nseparate 10000 9999\n' > slip
 expect_no_trace "a date that's cut off by a separation"
+
+# The rest are drawn. Each has thirty slips, of every kind and on either side, which are taken back in
+# any order. The dates that stand are loose enough to let them in. Then every context's bounds are
+# looked for, by a question or by a change that's refused, from the top, from the bottom or shuffled.
+awk '{ $4 += $3 == "from" ? -100000 : 100000; print }' dates | cat - dug > site
+awk -v n=$count 'BEGIN {
+  for (pit = n; pit < n + 30; pit++) print "date", pit, pit % 2 ? "from" : "by", pit % 2 ? -pit : pit
+  print "date", 2 * n, "from", 9999999
+}' >> site
+
+seed=0
+for line in 'ask date %d' 'date %d from 9999999' "$((2 * count)) before %d"; do
+  for order in 'i' '-i' 'rand()'; do
+    seed=$((seed + 1))
+    awk -v n=$count -v seed=$seed 'BEGIN {
+      srand(seed)
+      for (pit = n; pit < n + 30; pit++) {
+        at = int(rand() * n)
+        kind = int(rand() * 3)
+        if (kind == 0) record = "date " at (pit % 2 ? " from -" : " by ") pit
+        if (kind == 1) record = pit % 2 ? pit " before " at : at " before " pit
+        if (kind == 2) record = pit " = " at
+        made = rand()
+        printf "%f %s\n", made, record
+        printf "%f %s\n", made + 0.01 + rand(), kind == 2 ? "separate " at " " pit : "withdraw " record
+      }
+    }' | sort -n | cut -d ' ' -f 2- > slip
+    awk -v n=$count -v seed=$seed -v line="$line" 'BEGIN {
+      srand(seed)
+      for (i = 0; i < n; i++) printf "%f " line "\n", '"$order"', i
+    }' | sort -n | cut -d ' ' -f 2- > later
+    expect_no_trace "slips drawn from seed $seed, and then '$line' in the order of $order"
+  done
+done
