@@ -109,7 +109,7 @@ fn main() {
   }
 
   site.add_date(formed_from(12, 350))
-  if site.bound(21, :from) is some(bound) { Console.print("{bound.date.year}") }  // 350
+  if site.ask_bound(21, :from) is some(bound) { Console.print("{bound.date.year}") }  // 350
 
   site.separate(11, 22)
   Console.print("{site.is_earlier(12, 21)}")  // false
@@ -119,6 +119,9 @@ fn main() {
   for deposit in matrix.of(site) { Console.print("{deposit.contexts} after {deposit.directly_after}") }
 }
 ```
+
+`ask_bound` learns from its searches, so a run of questions stays quick after a correction. `bound`
+gives the same answers, and works on a sequence that can't be changed, but it can't learn.
 
 Two sequences are `==` just when they have the same contexts and the same standing records, so a copy
 serves to check for unsaved changes. Their `facts`, the observations and equations, compare in the
@@ -148,8 +151,8 @@ Changes and questions, in [sequence.stet](src/strata/sequence.stet):
 - A renumbering is refused just when the old number isn't a context, or the renumbered records would
   make a loop or put a from bound above a by bound. A refusal over a loop or over bounds holds the
   evidence against equating the two contexts.
-- A refused change leaves the sequence exactly as it was, and so does renumbering a context to its own
-  number.
+- A refused change leaves every context and record exactly as it was, and so does `ask_bound`, or
+  renumbering a context to its own number.
 - After a context is given a different number, every record that stood still stands, with the new
   number for the old one, and there are no others. The old number is in no record and is no longer a
   context. The new one is a context, and no other comes or goes.
@@ -159,9 +162,9 @@ Changes and questions, in [sequence.stet](src/strata/sequence.stet):
   says so. So no order outlives the observation or the equation that it depended on.
 - Where a refusal or `why_earlier` gives a chain, no shorter one shows the same. There may be other
   chains, so withdrawing one of its records doesn't always change the outcome.
-- `bound` gives exactly the bound that the standing records give, or none if they give none. Its
-  evidence is a standing date and an unbroken chain of standing records, and no date that gives the
-  same bound has a shorter chain.
+- `bound` and `ask_bound` give exactly the bound that the standing records give, or none if they give
+  none, whatever was withdrawn before. The evidence is a standing date and an unbroken chain of standing
+  records, and no date that gives the same bound has a shorter chain.
 - Two sequences are equal just when they have the same contexts and the same standing records. Their
   `facts` are equal just when they hold the same observations and equations.
 

@@ -55,7 +55,7 @@ fn read_edits(file: cli.File?) -> List<NumberedEdit>? {
 
 fn apply(edit site: Sequence, change: Edit, edit answers: Text) fails Refusal {
   claim succeeds == is_allowed((old site).contexts, (old site).facts, (old site).dates, change)
-  claim if fails { identical(site, old site) }
+  claim if fails { site.is_unchanged_from(old site) }
   claim if succeeds {
     every fact: Fact {
       site.facts.has(fact) == stands_after((old site).facts, change, fact)
@@ -89,7 +89,7 @@ fn apply(edit site: Sequence, change: Edit, edit answers: Text) fails Refusal {
     :add_date(date) => site.add_date(date)
     :withdraw_date(date) => site.withdraw_date(date)
     :ask_date(context) => {
-      bounds = Side.all.filter_map(side => site.bound(context, side))
+      bounds = Side.all.filter_map(side => site.ask_bound(context, side))
       answers.add(wording.date_answer(context, bounds))
     }
   }

@@ -5,12 +5,14 @@ import ./facts { Context, Facts }
 import ./limits { Limits, limits_cover_bounds }
 import ./search { find_nearest, reachable }
 
+// Adds what its searches cost to `work`.
 pub fn find_bound(
   facts: Facts,
   dates: Set<Date>,
   limits: Limits,
   context: Context,
   side: Side,
+  edit work: Int,
 ) -> Bound? {
   proved require limits.hold_for(facts, dates)
   claim if result is some(bound) { is_evidence(facts, dates, context, side, bound) }
@@ -20,11 +22,11 @@ pub fn find_bound(
 
   // No date is tighter than the limit, so the search can stop at the first one that meets it.
   limit = try limits.year(context, side)
-  if nearest_date(facts, dates, context, side, limit) is some(bound) { return bound }
+  if nearest_date(facts, dates, context, side, limit, edit work) is some(bound) { return bound }
 
   // The limit came from a record that has been withdrawn.
   year = try tightest_year(facts, dates, context, side)
-  nearest_date(facts, dates, context, side, year)
+  nearest_date(facts, dates, context, side, year, edit work)
 }
 
 fn tightest_year(facts: Facts, dates: Set<Date>, context: Context, side: Side) -> Year? {
@@ -48,6 +50,7 @@ fn nearest_date(
   context: Context,
   side: Side,
   year: Year,
+  edit work: Int,
 ) -> Bound? {
   claim if result is some(bound) {
     bound.date.side == side and bound.date.year == year and is_nearest(facts, dates, context, bound)
@@ -59,7 +62,7 @@ fn nearest_date(
     }
   }
 
-  (dated, chain) = try find_nearest(facts, context, side.toward_dates(), other => {
+  (dated, chain) = try find_nearest(facts, context, side.toward_dates(), edit work, other => {
     dates.has(Date { context: other, side, year })
   })
 

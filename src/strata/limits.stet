@@ -2,7 +2,8 @@
 // the limits can't contradict a date, so it needs no search.
 //
 // A withdrawal only loosens bounds, so it leaves the limits alone. They may then be too tight, and
-// so no answer or refusal is taken from them without finding the date behind it.
+// so no answer or refusal is taken from them without finding the date behind it. That takes longer
+// where a limit is too tight, so once searches have become costly, the limits are worked out again.
 import ./chains { Trail }
 import ./dates { Date, Side, Year }
 import ./dating { bears_on, carries, is_bound }
@@ -10,7 +11,14 @@ import ./facts { Context, Fact, Facts }
 import ./loops
 import ./renumbering { are_dates_renumbered, are_facts_renumbered }
 
-pub type Limits { years: Map<(Context, Side), Year> }
+// Renewing waits for this much searching for each limit and date, so that it costs less than that
+// did.
+const work_before_renewing = 32
+
+pub type Limits {
+  years: Map<(Context, Side), Year>,
+  search_work: Int = 0,  // What searches for bounds have cost since the limits were last renewed.
+}
 
 // Each date is covered on its own context, and each fact passes on the limits at its ends.
 pub spec fn Limits.hold_for(self, facts: Facts, dates: Set<Date>) -> Bool {
@@ -72,6 +80,25 @@ pub fn Limits.allow_date(self, date: Date) -> Bool {
 
 pub fn Limits.allow_order(self, earlier: Context, later: Context) -> Bool {
   not (@year(earlier, :from) is some(from) and @year(later, :by) is some(by) and from > by)
+}
+
+// Counts what it cost to find a context's bound. If that shows its limit to be too tight, and
+// searches have become costly, all the limits are renewed.
+pub fn Limits.learn(
+  edit self,
+  facts: Facts,
+  dates: Set<Date>,
+  context: Context,
+  side: Side,
+  bound: Year?,
+  work: Int,
+) {
+  proved require @hold_for(facts, dates)
+  claim @hold_for(facts, dates)
+
+  @search_work += work
+  is_costly = @search_work > work_before_renewing * (@years.size + dates.size)
+  if is_costly and @year(context, side) != bound { self = Limits.exact(facts, dates) }
 }
 
 // Takes in a date that contradicts no bound.

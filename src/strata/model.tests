@@ -307,14 +307,17 @@ fn expect_same(sequence: Sequence, model: Model) {
 
   expect sequence.dates == model.dates
   expect sequence == model.fair_copy()
+  var asked = copy sequence
   for side in Side.all {
     for context, year in model.bounds(side) {
       found = sequence.bound(context, side)
       expect (found is none) == (year is none)
       if found is some(bound) { expect model.is_evidence(bound, context, side) }
+      expect asked.ask_bound(context, side) == found
     }
   }
 
+  expect asked == sequence
   expect matrix.of(sequence) == model.deposits()
 }
 

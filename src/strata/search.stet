@@ -97,11 +97,12 @@ pub spec fn has_way(facts: Facts, direction: Direction, near: Context, far: Cont
 }
 
 // The nearest goal that's above or below the origin, or level with it, and a shortest chain between
-// the two, earliest first.
+// the two, earliest first. It adds what the search cost to `work`.
 pub fn find_nearest(
   facts: Facts,
   origin: Context,
   direction: Direction,
+  edit work: Int,
   is_goal: fn(Context) -> Bool,
 ) -> (Context, List<Fact>)? {
   claim if result is some((goal, chain)) {
@@ -126,6 +127,7 @@ pub fn find_nearest(
     next = search.reached_by.key_at(search.visited)
     if is_goal(next) {
       proof the_rest_is_further(search, facts)
+      work += search.work
       way = search.way_back(next, facts, :everything)
       return (next, if direction == :up { way.reversed() } else { way })
     }
@@ -134,6 +136,7 @@ pub fn find_nearest(
   }
 
   proof the_rest_is_further(search, facts)
+  work += search.work
   none
 }
 

@@ -71,6 +71,14 @@ Sequence is Equal {
   }
 }
 
+// Everything is just as it was, except that a search for a bound may have renewed the limits.
+pub spec fn Sequence.is_unchanged_from(self, before: Sequence) -> Bool {
+  identical(@contexts, before.contexts)
+    and identical(@facts, before.facts)
+    and identical(@dates, before.dates)
+    and identical(@levels, before.levels)
+}
+
 spec fn adds_just(before: Set<Context>, after: Set<Context>, named: [Context]) -> Bool {
   every context: Context {
     after.has(context) == (before.has(context) or named.has(context))
@@ -112,7 +120,7 @@ pub fn Sequence.observe(edit self, earlier: Context, later: Context) fails Refus
   }
 
   claim identical(@dates, old @dates)
-  claim if fails { identical(self, old self) }
+  claim if fails { @is_unchanged_from(old self) }
   claim if succeeds { adds_just(old @contexts, @contexts, [earlier, later]) }
   claim if succeeds {
     every fact: Fact {
@@ -160,7 +168,7 @@ pub fn Sequence.equate(edit self, a: Context, b: Context) fails Refusal {
   }
 
   claim identical(@dates, old @dates)
-  claim if fails { identical(self, old self) }
+  claim if fails { @is_unchanged_from(old self) }
   claim if succeeds { adds_just(old @contexts, @contexts, [a, b]) }
   claim if succeeds {
     every fact: Fact {
@@ -251,7 +259,7 @@ pub fn Sequence.add_date(edit self, date: Date) fails Refusal {
       )
   }
 
-  claim if fails { identical(self, old self) }
+  claim if fails { @is_unchanged_from(old self) }
   claim identical(@facts, old @facts)
   claim if succeeds { adds_just(old @contexts, @contexts, [date.context]) }
   claim if succeeds {
@@ -262,7 +270,7 @@ pub fn Sequence.add_date(edit self, date: Date) fails Refusal {
 
   proof limits_cover_bounds(@limits, @facts, @dates)
   if not @limits.allow_date(date)
-      and @bound(date.context, date.side.opposite()) is some(bound)
+      and @ask_bound(date.context, date.side.opposite()) is some(bound)
       and date.rules_out(bound.date.year) {
     fail :contradicts_bound(bound)
   }
@@ -310,7 +318,8 @@ pub fn Sequence.renumber(edit self, old_number: Context, new_number: Context) fa
         or are_clashing_bounds(@facts, @dates, new_number, old_number, from, by))
   }
 
-  claim if fails or old_number == new_number { identical(self, old self) }
+  claim if fails { @is_unchanged_from(old self) }
+  claim if not is_known or old_number == new_number { identical(self, old self) }
   claim if succeeds {
     are_facts_renumbered(old @facts, @facts, old_number, new_number)
   }
@@ -369,11 +378,27 @@ pub fn Sequence.renumber(edit self, old_number: Context, new_number: Context) fa
 
 // The tightest date that bears on one side of a context, with a shortest chain that any date of
 // that year has. It's none if no date bears on that side.
+//
+// This only reads the sequence, so after a withdrawal each call may search all of it. For many
+// questions, use `ask_bound`.
 pub fn Sequence.bound(self, context: Context, side: Side) -> Bound? {
   claim if result is some(bound) { is_evidence(@facts, @dates, context, side, bound) }
   claim if result is none { is_bound(@facts, @dates, context, side, none) }
 
-  find_bound(@facts, @dates, @limits, context, side)
+  var work = 0
+  find_bound(@facts, @dates, @limits, context, side, edit work)
+}
+
+// Gives what `bound` does, and learns from the search, so that a run of questions stays quick.
+pub fn Sequence.ask_bound(edit self, context: Context, side: Side) -> Bound? {
+  claim if result is some(bound) { is_evidence(@facts, @dates, context, side, bound) }
+  claim if result is none { is_bound(@facts, @dates, context, side, none) }
+  claim @is_unchanged_from(old self)
+
+  var work = 0
+  found = find_bound(@facts, @dates, @limits, context, side, edit work)
+  @limits.learn(@facts, @dates, context, side, found?.date.year, work)
+  found
 }
 
 pub fn Sequence.is_earlier(self, earlier: Context, later: Context) -> Bool {
@@ -405,7 +430,8 @@ pub fn Sequence.are_equated(self, a: Context, b: Context) -> Bool {
 }
 
 // The from bound of one context and the by bound of another, if the first is the greater.
-fn Sequence.clashing_bounds(self, earlier: Context, later: Context) -> (Bound, Bound)? {
+fn Sequence.clashing_bounds(edit self, earlier: Context, later: Context) -> (Bound, Bound)? {
+  claim @is_unchanged_from(old self)
   claim (result is not none) == rule_out_order(@facts, @dates, earlier, later)
   claim if result is some((from, by)) {
     are_clashing_bounds(@facts, @dates, earlier, later, from, by)
@@ -413,8 +439,8 @@ fn Sequence.clashing_bounds(self, earlier: Context, later: Context) -> (Bound, B
 
   proof limits_cover_bounds(@limits, @facts, @dates)
   if @limits.allow_order(earlier, later) { return none }
-  from = try @bound(earlier, :from)
-  by = try @bound(later, :by)
+  from = try @ask_bound(earlier, :from)
+  by = try @ask_bound(later, :by)
   if from.date.year > by.date.year { (from, by) } else { none }
 }
 

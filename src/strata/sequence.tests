@@ -199,6 +199,26 @@ test "a withdrawn record blocks nothing, and its limits go once they're in the w
   expect sequence.limits == Limits.exact(sequence.facts, sequence.dates)
 }
 
+test "a limit that's too tight goes once questions or refusals have paid for that" {
+  var sequence = observed([(3, 2), (2, 1)])
+  sequence.add_date(formed_from(3, 900))
+  sequence.add_date(formed_from(2, 700))
+  sequence.withdraw_date(formed_from(3, 900))
+  saved = sequence
+  is_asked = each(true, false)
+  for _ in 0..100 {
+    if is_asked {
+      expect sequence.ask_bound(1, :from) == saved.bound(1, :from)
+    } else {
+      expect sequence.add_date(formed_by(1, 600)) fails :contradicts_bound(bound)
+        and bound == saved.bound(1, :from)
+    }
+  }
+
+  expect saved.limits.year(1, :from) == 900 and sequence.limits.year(1, :from) == 700
+  expect sequence == saved
+}
+
 test "a renumbered context takes its records with it, and its old number starts afresh" {
   var sequence = observed([(3, 2), (2, 1)])
   sequence.equate(2, 7)
