@@ -33,3 +33,30 @@ for order in from_the_top from_the_bottom shuffled; do
   grep -v withdraw revisions | cat - dug > fair
   expect_fair_matrix "revised $order"
 done
+
+# The rest are drawn. All dates move earlier or later, by a little or a lot. A new date is put on its
+# context, or on a pit that's then equated with it or renumbered to it. Contexts are taken in batches
+# of any size, from the end that has room.
+seed=0
+for most in 20 500 50000; do
+  for order in from_the_top from_the_bottom; do
+    seed=$((seed + 1))
+    moved=$(awk -v seed=$seed -v most=$most 'BEGIN { srand(seed); print 6 + int(rand() * most) }')
+    [ $order = from_the_top ] || moved=$((0 - moved))
+    awk -v n=$count -v seed=$seed -v moved=$moved '
+      BEGIN { srand(seed) }
+      {
+        print "withdraw date", $1, "from", 0 - $1; print "withdraw date", $1, "by", 5 - $1
+        way = int(rand() * 3)
+        at = way == 0 ? $1 : n + $1
+        batch = batch "date " at " from " (moved - $1) "\ndate " at " by " (moved + 5 - $1) "\n"
+        if (way == 1) batch = batch at " = " $1 "\n"
+        if (way == 2) batch = batch "renumber " at " to " $1 "\n"
+        if (rand() < 0.7) { printf "%s", batch; batch = "" }
+      }
+      END { printf "%s", batch }' $order > revisions
+    dates 0 | cat - dug revisions > revised
+    { dates $moved; cat dug; grep = revisions; } > fair
+    expect_fair_matrix "moved by $moved years $order, as drawn from seed $seed"
+  done
+done
