@@ -1,20 +1,24 @@
 // Finds a context's bound, and the evidence for it, from the records that stand.
+import ./chains { Trail }
 import ./dates { Bound, Date, Side, Year }
-import ./dating { bears_on, is_bound, is_evidence, is_nearest }
-import ./facts { Context, Facts }
-import ./limits { Limits, limits_cover_bounds }
-import ./search { find_nearest, reachable }
+import ./dating { bears_on, carries, is_bound, is_evidence, is_nearest }
+import ./facts { Context, Fact, Facts }
+import ./finds { Finds }
+import ./limits { Limits, chains_pass_limits_on, limits_cover_bounds }
+import ./loops
+import ./search { Scope, find_nearest, is_way }
 
 // Adds what its searches cost to `work`.
 pub fn find_bound(
   facts: Facts,
   dates: Set<Date>,
+  finds: Finds,
   limits: Limits,
   context: Context,
   side: Side,
   edit work: Int,
 ) -> Bound? {
-  proved require limits.hold_for(facts, dates)
+  proved require finds.are_just(dates) and limits.hold_for(facts, dates)
   claim if result is some(bound) { is_evidence(facts, dates, context, side, bound) }
   claim if result is none { is_bound(facts, dates, context, side, none) }
 
@@ -22,36 +26,110 @@ pub fn find_bound(
 
   // No date is tighter than the limit, so the search can stop at the first one that meets it.
   limit = try limits.year(context, side)
-  if nearest_date(facts, dates, context, side, limit, edit work) is some(bound) { return bound }
-
-  // The limit came from a record that has been withdrawn.
-  year = try tightest_year(facts, dates, context, side)
-  nearest_date(facts, dates, context, side, year, edit work)
-}
-
-fn tightest_year(facts: Facts, dates: Set<Date>, context: Context, side: Side) -> Year? {
-  claim is_bound(facts, dates, context, side, result)
-
-  reached = reachable(facts, context, side.toward_dates())
-  var tightest: Year? = none
-  for date in dates {
-    if date.side != side or not reached.has(date.context) { continue }
-    if tightest is some(year) and side.tightness(year) >= side.tightness(date.year) { continue }
-    tightest = date.year
+  if finds.has_year(side, limit)
+      and nearest_date(facts, dates, limits, context, side, limit, edit work) is some(bound) {
+    return bound
   }
 
-  tightest
+  // The limit came from a record that has been withdrawn.
+  year = try tightest_year(facts, dates, finds, limits, context, side, edit work)
+  nearest_date(facts, dates, limits, context, side, year, edit work)
+}
+
+// A context that's waiting to be searched, with its limit and how many were found before it.
+data Lead { limit: Date, order: Size }
+
+fn comes_first(a: Lead, b: Lead) -> Bool {
+  if a.limit.year == b.limit.year {
+    a.order < b.order
+  } else {
+    a.limit.side.covers(a.limit.year, b.limit.year)
+  }
+}
+
+// Follows the tightest limits first, and drops those that can't beat the best date so far. So it
+// only goes as far as the limits are too tight.
+fn tightest_year(
+  facts: Facts,
+  dates: Set<Date>,
+  finds: Finds,
+  limits: Limits,
+  context: Context,
+  side: Side,
+  edit work: Int,
+) -> Year? {
+  proved require finds.are_just(dates) and limits.hold_for(facts, dates)
+  claim is_bound(facts, dates, context, side, result)
+
+  proof limits_cover_bounds(limits, facts, dates)
+  proof loops.chain_is_evidence(facts, [], context, context)
+  direction = side.toward_dates()
+  var best: Year? = none, found = Set.of([context]), leads = Heap<Lead>()
+  leads.push(
+    Lead { limit: Date { context, side, year: try limits.year(context, side) }, order: 0 },
+    comes_first,
+  )
+  while leads.pop(comes_first) is some(Lead { limit, .. }) {
+    invariant found.has(context)
+    invariant if best is some(year) { is_given(facts, dates, Date { context, side, year }) }
+    invariant every lead in leads.items() { is_sound(facts, limits, context, side, lead) }
+    invariant every other in found {
+      is_searched(facts, dates, side, best, found, other)
+        or is_beaten(limits, side, best, other)
+        or any lead in leads.items() { lead.limit.context == other }
+    }
+
+    if side.covers(best, limit.year) { continue }
+    if finds.tightest(limit.context, side, edit work) is some(year)
+        and not side.covers(best, year) {
+      best = year
+    }
+
+    leaving = facts.lend_leaving(limit.context, direction)
+    work += 1 + leaving.size
+    for fact in leaving {
+      invariant every done in leaving { _rest.has(done) or found.has(done.end(direction)) }
+      invariant every lead in leads.items() { is_sound(facts, limits, context, side, lead) }
+      invariant every other in found {
+        other == limit.context
+          or is_searched(facts, dates, side, best, found, other)
+          or is_beaten(limits, side, best, other)
+          or any lead in leads.items() { lead.limit.context == other }
+      }
+
+      end = fact.end(direction)
+      if found.add(end) and limits.year(end, side) is some(year) {
+        proof loops.one_more_fact(facts, context, fact, context)
+        leads.push(
+          Lead { limit: Date { context: end, side, year }, order: found.size - 1 },
+          comes_first,
+        )
+      }
+    }
+  }
+
+  prove every date: Date, trail: Trail {
+    if dates.has(date) and date.side == side and carries(facts, trail.facts, date, context) {
+      side.covers(best, date.year)
+    }
+  } by {
+    no_date_is_missed(facts, dates, limits, best, found, trail.facts, date, context)
+  }
+
+  best
 }
 
 // Of the dates that give a context this year, the one with the shortest chain.
 fn nearest_date(
   facts: Facts,
   dates: Set<Date>,
+  limits: Limits,
   context: Context,
   side: Side,
   year: Year,
   edit work: Int,
 ) -> Bound? {
+  proved require limits.hold_for(facts, dates)
   claim if result is some(bound) {
     bound.date.side == side and bound.date.year == year and is_nearest(facts, dates, context, bound)
   }
@@ -62,9 +140,94 @@ fn nearest_date(
     }
   }
 
-  (dated, chain) = try find_nearest(facts, context, side.toward_dates(), edit work, other => {
-    dates.has(Date { context: other, side, year })
-  })
+  scope = Scope.carrying(limits, side, year)
+  prove every date: Date, trail: Trail {
+    if dates.has(date)
+        and date.side == side
+        and date.year == year
+        and carries(facts, trail.facts, date, context) {
+      is_way(facts, scope, side.toward_dates(), trail.facts, context, date.context)
+    }
+  } by {
+    chains_pass_limits_on(limits, facts, trail.facts, date, context)
+  }
+
+  (dated, chain) = try find_nearest(
+    facts,
+    scope,
+    context,
+    side.toward_dates(),
+    edit work,
+    other => dates.has(Date { context: other, side, year }),
+  )
 
   Bound { date: Date { context: dated, side, year }, chain }
+}
+
+// A date of this side and year stands, and bears on this context.
+spec fn is_given(facts: Facts, dates: Set<Date>, bound: Date) -> Bool {
+  any date in dates {
+    date.side == bound.side and date.year == bound.year and bears_on(facts, date, bound.context)
+  }
+}
+
+// The lead has its context's limit, and a date there would bear on the origin.
+spec fn is_sound(facts: Facts, limits: Limits, origin: Context, side: Side, lead: Lead) -> Bool {
+  lead.limit.side == side
+    and limits.year(lead.limit.context, side) == lead.limit.year
+    and bears_on(facts, lead.limit, origin)
+}
+
+// The context's limit is no tighter than the best year.
+spec fn is_beaten(limits: Limits, side: Side, best: Year?, context: Context) -> Bool {
+  if limits.year(context, side) is some(limit) { side.covers(best, limit) }
+}
+
+// None of the context's own dates is tighter than the best year, and its neighbors have been found.
+spec fn is_searched(
+  facts: Facts,
+  dates: Set<Date>,
+  side: Side,
+  best: Year?,
+  found: Set<Context>,
+  context: Context,
+) -> Bool {
+  direction = side.toward_dates()
+  every date in dates {
+    if date.context == context and date.side == side { side.covers(best, date.year) }
+  }
+    and every fact: Fact {
+      if facts.has(fact) and fact.start(direction) == context { found.has(fact.end(direction)) }
+    }
+}
+
+// A chain passes through searched contexts until it reaches its date, or a limit that's beaten.
+proof fn no_date_is_missed(
+  facts: Facts,
+  dates: Set<Date>,
+  limits: Limits,
+  best: Year?,
+  found: Set<Context>,
+  chain: [Fact],
+  date: Date,
+  context: Context,
+) {
+  require limits.hold_for(facts, dates), dates.has(date), carries(facts, chain, date, context)
+  require found.has(context)
+  require every other in found {
+    is_beaten(limits, date.side, best, other)
+      or is_searched(facts, dates, date.side, best, found, other)
+  }
+
+  claim date.side.covers(best, date.year)
+  decreases chain.size
+
+  chains_pass_limits_on(limits, facts, chain, date, context)
+  if chain.size == 0 or is_beaten(limits, date.side, best, context) { return }
+  last = chain.size - 1
+  match date.side {
+    :from =>
+      no_date_is_missed(facts, dates, limits, best, found, chain[..last], date, chain[last].from)
+    :by => no_date_is_missed(facts, dates, limits, best, found, chain[1..], date, chain[0].to)
+  }
 }

@@ -1,5 +1,6 @@
 // The dates that finds give to contexts, and the bounds that follow from them.
 import ./facts { Context, Direction, Fact }
+import ./finds { Finds }
 import ./renumbering { are_dates_renumbered, date_after }
 
 // Negative for BC.
@@ -43,18 +44,37 @@ pub fn Side.tightness(self, year: Year) -> Int {
   }
 }
 
+// Whether there's a bound, and it says at least as much as this year does.
+pub fn Side.covers(self, bound: Year?, year: Year) -> Bool {
+  bound is some(known) and @tightness(known) >= @tightness(year)
+}
+
 // Whether the date leaves no year for a context whose bound on the other side is `opposite`.
 pub fn Date.rules_out(self, opposite: Year) -> Bool {
   @side.tightness(@year) > @side.tightness(opposite)
 }
 
 // Moves one context's dates to another. Dates that become the same are kept once.
-pub fn renumber_dates(edit dates: Set<Date>, old_number: Context, new_number: Context) {
+pub fn renumber_dates(
+  edit dates: Set<Date>,
+  edit finds: Finds,
+  old_number: Context,
+  new_number: Context,
+) {
+  proved require finds.are_just(dates)
+  claim finds.are_just(dates)
   claim are_dates_renumbered(old dates, dates, old_number, new_number)
 
-  moved = dates.filter(date => date.context == old_number)
+  moved = finds.on(old_number)
   dates.remove_all(moved)
   for date in moved {
+    invariant every other: Date { finds.has(other) == (dates.has(other) or _rest.has(other)) }
+
+    finds.remove(date)
+  }
+
+  for date in moved {
+    invariant finds.are_just(dates)
     invariant every other: Date {
       source = Date { ..other, context: old_number }
       dates.has(other)
@@ -63,6 +83,7 @@ pub fn renumber_dates(edit dates: Set<Date>, old_number: Context, new_number: Co
     }
 
     dates.add(Date { ..date, context: new_number })
+    finds.add(Date { ..date, context: new_number })
   }
 
   prove every date: Date {

@@ -80,6 +80,17 @@ pub fn Facts.leaving(self, context: Context, direction: Direction) -> List<Fact>
   facts.keys()
 }
 
+const no_facts = Set<Fact>()
+
+// The same facts, lent to a search that has no time to list them.
+pub fn Facts.lend_leaving(self, context: Context, direction: Direction) -> read Set<Fact> {
+  claim every fact: Fact {
+    result.has(fact) == (@has(fact) and fact.start(direction) == context)
+  }
+
+  @index.get((context, direction)) else no_facts
+}
+
 // The size of `leaving`, without the cost of listing it.
 pub fn Facts.count_leaving(self, context: Context, direction: Direction) -> Size {
   @index.get((context, direction))?.size else 0

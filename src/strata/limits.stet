@@ -12,8 +12,9 @@ import ./loops
 import ./renumbering { are_dates_renumbered, are_facts_renumbered }
 
 // Renewing waits for this much searching for each limit and date, so that it costs less than that
-// did.
+// did. It comes sooner if a change has crossed a limit, since more changes are likely to.
 const work_before_renewing = 32
+const work_before_renewing_crossed = 2
 
 pub type Limits {
   years: Map<(Context, Side), Year>,
@@ -71,7 +72,7 @@ pub fn Limits.year(self, context: Context, side: Side) -> Year? { @years.get((co
 
 // Whether a context's limit is already as tight as this year.
 pub fn Limits.cover(self, context: Context, side: Side, year: Year) -> Bool {
-  @year(context, side) is some(limit) and side.tightness(limit) >= side.tightness(year)
+  side.covers(@year(context, side), year)
 }
 
 pub fn Limits.allow_date(self, date: Date) -> Bool {
@@ -97,8 +98,7 @@ pub fn Limits.learn(
   claim @hold_for(facts, dates)
 
   @search_work += work
-  is_costly = @search_work > work_before_renewing * (@years.size + dates.size)
-  if is_costly and @year(context, side) != bound { self = Limits.exact(facts, dates) }
+  if @year(context, side) != bound { @renew_after(work_before_renewing, facts, dates) }
 }
 
 // Takes in a date that contradicts no bound.
@@ -106,7 +106,7 @@ pub fn Limits.add_date(edit self, facts: Facts, dates: Set<Date>, added: Date) {
   proved require @hold_for(facts, dates)
   claim @hold_for(facts, dates) and @cover(added.context, added.side, added.year)
 
-  if not @allow_date(added) { self = Limits.exact(facts, dates) }  // They were out of date.
+  if not @allow_date(added) { @renew_after(work_before_renewing_crossed, facts, dates) }
   @tighten(facts, added)
 }
 
@@ -115,7 +115,10 @@ pub fn Limits.add_fact(edit self, facts: Facts, dates: Set<Date>, added: Fact) {
   proved require @hold_for(facts, dates)
   claim @hold_for(facts, dates) and @are_passed_on(added, :from) and @are_passed_on(added, :by)
 
-  if not @allow_order(added.from, added.to) { self = Limits.exact(facts, dates) }  // Out of date.
+  if not @allow_order(added.from, added.to) {
+    @renew_after(work_before_renewing_crossed, facts, dates)
+  }
+
   @pass_on(facts, added, :from)
   @pass_on(facts, added, :by)
 }
@@ -128,6 +131,13 @@ pub fn Limits.forget(edit self, context: Context) {
 
   _ = @years.swap_remove((context, :from))
   _ = @years.swap_remove((context, :by))
+}
+
+fn Limits.renew_after(edit self, work_for_each: Int, facts: Facts, dates: Set<Date>) {
+  proved require @hold_for(facts, dates)
+  claim @hold_for(facts, dates)
+
+  if @search_work > work_for_each * (@years.size + dates.size) { self = Limits.exact(facts, dates) }
 }
 
 fn Limits.pass_on(edit self, facts: Facts, fact: Fact, side: Side) {
@@ -240,7 +250,7 @@ pub proof fn limits_survive_renumbering(
   claim kept.hold_for(after, dates_after)
 }
 
-proof fn chains_pass_limits_on(
+pub proof fn chains_pass_limits_on(
   limits: Limits,
   facts: Facts,
   chain: [Fact],
@@ -250,6 +260,10 @@ proof fn chains_pass_limits_on(
   require limits.agree_with(facts), limits.cover(date.context, date.side, date.year)
   require carries(facts, chain, date, context)
   claim limits.cover(context, date.side, date.year)
+  claim every fact in chain {
+    limits.cover(fact.end(date.side.toward_dates()), date.side, date.year)
+  }
+
   decreases chain.size
 
   if chain.size == 0 { return }

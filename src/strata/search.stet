@@ -1,10 +1,15 @@
 // Finds the shortest chain of facts between two contexts, or from one to the nearest of several.
-import ./chains { Trail, is_chain, leads_to }
+import ./chains { Trail, is_chain }
+import ./dates { Side, Year }
 import ./facts { Context, Direction, Fact, Facts, equation }
-import ./loops
+import ./limits { Limits }
 
 // The facts that a chain may use.
-pub type Scope = everything | equations | equations_except(Context, Context)
+pub type Scope =
+  | everything
+  | equations
+  | equations_except(Context, Context)
+  | carrying(read Limits, Side, Year)  // Those that might carry a date of this side and year.
 
 pub fn Scope.allows(self, fact: Fact) -> Bool {
   match self {
@@ -13,6 +18,7 @@ pub fn Scope.allows(self, fact: Fact) -> Bool {
     :equations_except(a, b) => {
       fact.relation == :same_as and fact != equation(a, b) and fact != equation(b, a)
     }
+    :carrying(limits, side, year) => limits.cover(fact.end(side.toward_dates()), side, year)
   }
 }
 
@@ -80,37 +86,35 @@ pub fn find_chain(facts: Facts, scope: Scope, from: Context, to: Context) -> Lis
 // A chain, earliest first, that leads up or down from `near` to `far`.
 pub spec fn is_way(
   facts: Facts,
+  scope: Scope,
   direction: Direction,
   chain: [Fact],
   near: Context,
   far: Context,
 ) -> Bool {
   if direction == :up {
-    is_chain(facts, chain, near, far)
+    is_chain_in(facts, scope, chain, near, far)
   } else {
-    is_chain(facts, chain, far, near)
+    is_chain_in(facts, scope, chain, far, near)
   }
-}
-
-pub spec fn has_way(facts: Facts, direction: Direction, near: Context, far: Context) -> Bool {
-  if direction == :up { leads_to(facts, near, far) } else { leads_to(facts, far, near) }
 }
 
 // The nearest goal that's above or below the origin, or level with it, and a shortest chain between
 // the two, earliest first. It adds what the search cost to `work`.
 pub fn find_nearest(
   facts: Facts,
+  scope: Scope,
   origin: Context,
   direction: Direction,
   edit work: Int,
   is_goal: fn(Context) -> Bool,
 ) -> (Context, List<Fact>)? {
   claim if result is some((goal, chain)) {
-    is_goal(goal) and is_way(facts, direction, chain, origin, goal)
+    is_goal(goal) and is_way(facts, scope, direction, chain, origin, goal)
   }
 
   claim every other: Context, trail: Trail {
-    if is_goal(other) and is_way(facts, direction, trail.facts, origin, other) {
+    if is_goal(other) and is_way(facts, scope, direction, trail.facts, origin, other) {
       result is some((_, chain)) and chain.size <= trail.facts.size
     }
   }
@@ -119,50 +123,25 @@ pub fn find_nearest(
   while not search.is_over() {
     invariant search.origin == origin
       and search.direction == direction
-      and search.is_valid(facts, :everything)
+      and search.is_valid(facts, scope)
     invariant every other: Context {
       if search.has_visited(other) { not is_goal(other) }
     }
 
     next = search.reached_by.key_at(search.visited)
     if is_goal(next) {
-      proof the_rest_is_further(search, facts)
+      proof the_rest_is_further(search, facts, scope)
       work += search.work
-      way = search.way_back(next, facts, :everything)
+      way = search.way_back(next, facts, scope)
       return (next, if direction == :up { way.reversed() } else { way })
     }
 
-    search.step(facts, :everything)
+    search.step(facts, scope)
   }
 
-  proof the_rest_is_further(search, facts)
+  proof the_rest_is_further(search, facts, scope)
   work += search.work
   none
-}
-
-// The origin, and every context that facts lead to from there.
-pub fn reachable(facts: Facts, origin: Context, direction: Direction) -> Set<Context> {
-  claim every other: Context {
-    result.has(other) == has_way(facts, direction, origin, other)
-  }
-
-  var search = Search.new(origin, direction)
-  while not search.is_over() {
-    invariant search.origin == origin
-      and search.direction == direction
-      and search.is_valid(facts, :everything)
-
-    search.step(facts, :everything)
-  }
-
-  proof the_rest_is_further(search, facts)
-  prove every other: Context {
-    if search.reached_by.has(other) { has_way(facts, direction, origin, other) }
-  } by {
-    reached_has_way(search, facts, other)
-  }
-
-  Set.of(search.reached_by.keys())
 }
 
 // A breadth-first search that's taken one context at a time.
@@ -253,18 +232,18 @@ inline fn Search.step(edit self, facts: Facts, scope: Scope) {
     }
   }
 
-  @work = @work_after_step(facts)
   context = @reached_by.key_at(@visited)
-  leaving = facts.leaving(context, @direction)
-  for at, fact in leaving {
+  leaving = facts.lend_leaving(context, @direction)
+  @work += 1 + leaving.size
+  for fact in leaving {
     invariant @is_valid(facts, scope) and @reached_by.position(context) == @visited
     invariant every other: Context { @has_visited(other) == (old self).has_visited(other) }
-    invariant every done in leaving[..at] {
-      if scope.allows(done) { @has_followed(done) }
+    invariant every done in leaving {
+      if scope.allows(done) and not _rest.has(done) { @has_followed(done) }
     }
 
     end = fact.end(@direction)
-    if scope.allows(fact) and not @reached_by.has(end) {
+    if not @reached_by.has(end) and scope.allows(fact) {
       @reached_by[end] = fact
       @depths = proof_only(@depths.with_entry(end, @depth(context) + 1))
     }
@@ -361,27 +340,28 @@ proof fn each_fact_gains_one(
 }
 
 // Every way to a context that hasn't been visited is as long as the way to the next in the queue.
-proof fn the_rest_is_further(search: Search, facts: Facts) {
-  require search.is_valid(facts, :everything)
+proof fn the_rest_is_further(search: Search, facts: Facts, scope: Scope) {
+  require search.is_valid(facts, scope)
   claim every far: Context, trail: Trail {
-    if is_way(facts, search.direction, trail.facts, search.origin, far)
+    if is_way(facts, scope, search.direction, trail.facts, search.origin, far)
         and not search.has_visited(far) {
       not search.is_over()
         and search.depth(search.reached_by.key_at(search.visited)) <= trail.facts.size
     }
   } by {
-    way_passes_the_queue(search, facts, trail.facts, search.origin, far)
+    way_passes_the_queue(search, facts, scope, trail.facts, search.origin, far)
   }
 }
 
 proof fn way_passes_the_queue(
   search: Search,
   facts: Facts,
+  scope: Scope,
   chain: [Fact],
   near: Context,
   far: Context,
 ) {
-  require search.is_valid(facts, :everything), is_way(facts, search.direction, chain, near, far)
+  require search.is_valid(facts, scope), is_way(facts, scope, search.direction, chain, near, far)
   require search.reached_by.has(near), not search.has_visited(far)
   claim not search.is_over()
     and search.depth(search.reached_by.key_at(search.visited)) <= search.depth(near) + chain.size
@@ -390,20 +370,8 @@ proof fn way_passes_the_queue(
   if not search.has_visited(near) { return }
   last = chain.size - 1
   if search.direction == :up {
-    way_passes_the_queue(search, facts, chain[1..], chain[0].to, far)
+    way_passes_the_queue(search, facts, scope, chain[1..], chain[0].to, far)
   } else {
-    way_passes_the_queue(search, facts, chain[..last], chain[last].from, far)
-  }
-}
-
-proof fn reached_has_way(search: Search, facts: Facts, context: Context) {
-  require search.is_valid(facts, :everything), search.reached_by.has(context)
-  claim has_way(facts, search.direction, search.origin, context)
-  decreases search.depth(context)
-
-  loops.chain_is_evidence(facts, [], context, context)
-  if search.reached_by[context] is some(fact) {
-    reached_has_way(search, facts, fact.start(search.direction))
-    loops.one_more_fact(facts, search.origin, fact, search.origin)
+    way_passes_the_queue(search, facts, scope, chain[..last], chain[last].from, far)
   }
 }

@@ -1,8 +1,8 @@
 // The order of an excavation's contexts. This is the library's main module.
 //
 // A Sequence stores what the excavators recorded. Every order is worked out from those facts
-// when it's asked for, so nothing that was inferred can outlive the facts behind it. Its levels
-// and limits only make it quick to see that a new record fits.
+// when it's asked for, so nothing that was inferred can outlive the facts behind it. Its finds,
+// levels and limits only make it quick to find a bound, or to see that a new record fits.
 import ./bounds { find_bound }
 import ./chains {
   are_one, has_detour, has_equations_both_ways, has_no_loop, is_shortest_chain, is_shortest_detour,
@@ -15,6 +15,7 @@ import ./dating {
   rule_out_order,
 }
 import ./facts { Context, Fact, Facts, equation, observation }
+import ./finds { Finds }
 import ./levels { Levels, heights_survive_renumbering }
 import ./limits { Limits, limits_cover_bounds, limits_survive_renumbering }
 import ./loops
@@ -40,6 +41,7 @@ pub type Sequence {
   pub readonly contexts: Set<Context>,
   pub readonly facts: Facts,
   pub readonly dates: Set<Date>,
+  finds: Finds,
   levels: Levels,
   limits: Limits,
 }
@@ -48,6 +50,7 @@ pub type Sequence {
   // No context's from bound is ever greater than its by bound.
   claim has_no_clash(@facts, @dates)
   claim has_equations_both_ways(@facts)
+  claim @finds.are_just(@dates)
   claim @levels.agree_with(@facts)
   claim @limits.hold_for(@facts, @dates)
   claim every fact: Fact {
@@ -76,6 +79,7 @@ pub spec fn Sequence.is_unchanged_from(self, before: Sequence) -> Bool {
   identical(@contexts, before.contexts)
     and identical(@facts, before.facts)
     and identical(@dates, before.dates)
+    and identical(@finds, before.finds)
     and identical(@levels, before.levels)
 }
 
@@ -92,6 +96,7 @@ pub fn Sequence.new() -> Sequence {
     contexts: Set(),
     facts: Facts.new(),
     dates: Set(),
+    finds: Finds.new(),
     levels: Levels.new(),
     limits: Limits.new(),
   }
@@ -278,6 +283,7 @@ pub fn Sequence.add_date(edit self, date: Date) fails Refusal {
   @contexts.add(date.context)
   @limits.add_date(@facts, @dates, date)
   @dates.add(date)
+  @finds.add(date)
   proof clashes.only_harmful_dates_are_ruled_out(@facts, old @dates, @dates, date)
 }
 
@@ -292,6 +298,7 @@ pub fn Sequence.withdraw_date(edit self, date: Date) fails Refusal {
 
   if not @dates.has(date) { fail :not_recorded }
   @dates.swap_remove(date)
+  @finds.remove(date)
 }
 
 // Gives all of a context's records another number, which keeps any records that it has already. The
@@ -353,7 +360,7 @@ pub fn Sequence.renumber(edit self, old_number: Context, new_number: Context) fa
   spec ready = self
 
   @facts.renumber(old_number, new_number)
-  renumber_dates(edit @dates, old_number, new_number)
+  renumber_dates(edit @dates, edit @finds, old_number, new_number)
   @contexts.swap_remove(old_number)
   @levels.forget(old_number)
   @limits.forget(old_number)
@@ -386,7 +393,7 @@ pub fn Sequence.bound(self, context: Context, side: Side) -> Bound? {
   claim if result is none { is_bound(@facts, @dates, context, side, none) }
 
   var work = 0
-  find_bound(@facts, @dates, @limits, context, side, edit work)
+  find_bound(@facts, @dates, @finds, @limits, context, side, edit work)
 }
 
 // Gives what `bound` does, and learns from the search, so that a run of questions stays quick.
@@ -396,7 +403,7 @@ pub fn Sequence.ask_bound(edit self, context: Context, side: Side) -> Bound? {
   claim @is_unchanged_from(old self)
 
   var work = 0
-  found = find_bound(@facts, @dates, @limits, context, side, edit work)
+  found = find_bound(@facts, @dates, @finds, @limits, context, side, edit work)
   @limits.learn(@facts, @dates, context, side, found?.date.year, work)
   found
 }

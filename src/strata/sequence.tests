@@ -189,6 +189,8 @@ test "a withdrawn record blocks nothing, and its limits go once they're in the w
   }
 
   expect sequence.limits.year(1, :from) == 900 and sequence.bound(1, :from)?.date.year == 700
+  _ = sequence.ask_bound(1, :from)  // With the change's own search, this pays for renewing them.
+  expect sequence.limits.year(1, :from) == 900
   match each(0..4) {
     0 => sequence.add_date(formed_by(1, 800))
     1 => sequence.observe(1, 8)
