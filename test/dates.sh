@@ -35,3 +35,19 @@ done
 awk 'FILENAME == "dates" || NR % 3 == 0 { print "withdraw", $0; print }' dug dates >> in
 (ulimit -t 10; "$PROGRAM" in > out)
 cmp expected out
+
+# The file `dates` has to give the same matrix after the site as before it, and in time.
+expect_quick_when_last() {
+  echo "$1"
+  cat dates dug > in
+  (ulimit -t 10; "$PROGRAM" in > expected)
+  cat dug dates > in
+  (ulimit -t 10; "$PROGRAM" in > out)
+  cmp expected out
+}
+
+awk -v n=$count 'BEGIN {
+  for (i = n - 10; i >= 0; i -= 10) for (j = 20; j > 0; j--) print "date", i, "from", 1900 - 2 * i - j
+  for (i = 0; i < n; i += 10) for (j = 20; j > 0; j--) print "date", i, "by", 1900 - 2 * i + j
+}' > dates
+expect_quick_when_last "twenty dates on each side of each dated context"
