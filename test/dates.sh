@@ -51,3 +51,25 @@ awk -v n=$count 'BEGIN {
   for (i = 0; i < n; i += 10) for (j = 20; j > 0; j--) print "date", i, "by", 1900 - 2 * i + j
 }' > dates
 expect_quick_when_last "twenty dates on each side of each dated context"
+
+# The rest are drawn, with about fifty dates on each side of a dated context. Each is tighter than all
+# before it, by an uneven step. They go along the site or land anywhere, and the sides come in turn or
+# mixed.
+seed=0
+for places in along anywhere; do
+  for sides in in_turn mixed; do
+    seed=$((seed + 1))
+    awk -v n=$count -v seed=$seed -v places=$places -v sides=$sides '
+      function place(k) { return n - 10 - 10 * int((places == "along" ? k / all : rand()) * n / 10) }
+      function from(k) { print "date", place(k), "from", years[k] - (places == "along" ? 0 : years[all - 1]) }
+      function by(k) { print "date", place(k), "by", years[k] + 5000 }
+      BEGIN {
+        srand(seed)
+        all = 5 * n
+        for (k = 0; k < all; k++) years[k] = years[k - 1] + 1 + int(rand() ^ 4 * 90)
+        for (k = 0; k < all; k++) { from(k); if (sides == "mixed") by(all - 1 - k) }
+        if (sides == "in_turn") for (k = all - 1; k >= 0; k--) by(k)
+      }' > dates
+    expect_quick_when_last "dates drawn from seed $seed, $places and $sides"
+  done
+done
