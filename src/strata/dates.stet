@@ -3,8 +3,10 @@ import ./facts { Context, Direction, Fact }
 import ./finds { Finds }
 import ./renumbering { are_dates_renumbered, date_after }
 
+pub const max_year = 9_999_999
+
 // Negative for BC.
-pub type Year = Int where -9_999_999 <= it <= 9_999_999
+pub type Year = Int where -max_year <= it <= max_year
 
 // Whether a context was formed in a year or later, or in a year or earlier.
 pub type Side = from | by

@@ -1,11 +1,12 @@
 // Gives each context a limit on each side that's at least as tight as its bound. A change that fits
 // the limits can't contradict a date, so it needs no search.
 //
-// A withdrawal only loosens bounds, so it leaves the limits alone. They may then be too tight, and
-// so no answer or refusal is taken from them without finding the date behind it. That takes longer
-// where a limit is too tight, so once searches have become costly, the limits are worked out again.
+// A withdrawal only loosens bounds, so it leaves the limits alone. And in a long run of ever
+// tighter dates, the limits run ahead of them. So a limit may be too tight, and no answer or
+// refusal is taken from one without finding the date behind it. That takes longer where they're too
+// tight, so once searches have become costly, the limits are renewed.
 import ./chains { Trail }
-import ./dates { Date, Side, Year }
+import ./dates { Date, Side, Year, max_year }
 import ./dating { bears_on, carries, is_bound }
 import ./facts { Context, Fact, Facts }
 import ./loops
@@ -16,9 +17,17 @@ import ./renumbering { are_dates_renumbered, are_facts_renumbered }
 const work_before_renewing = 32
 const work_before_renewing_crossed = 2
 
+// Limits don't run ahead until dates have set this many for each limit and date.
+const work_before_running_ahead = 16
+
+// Running ahead carries a second year, so it's only done where that may save this many.
+const fewest_steps_ahead = 16
+
+// The work is counted from when the limits were last renewed.
 pub type Limits {
   years: Map<(Context, Side), Year>,
-  search_work: Int = 0,  // What searches for bounds have cost since the limits were last renewed.
+  search_work: Int = 0,  // What searches for bounds have cost.
+  date_work: Int = 0,    // How many times a new date has set a limit.
 }
 
 // Each date is covered on its own context, and each fact passes on the limits at its ends.
@@ -107,7 +116,22 @@ pub fn Limits.add_date(edit self, facts: Facts, dates: Set<Date>, added: Date) {
   claim @hold_for(facts, dates) and @cover(added.context, added.side, added.year)
 
   if not @allow_date(added) { @renew_after(work_before_renewing_crossed, facts, dates) }
-  @tighten(facts, added)
+  previous = @year(added.context, added.side)
+  reach = @tighten(facts, added)
+  @date_work += reach
+  is_costly = @date_work > work_before_running_ahead * (@years.size + dates.size)
+  if is_costly and reach > 0 and previous is some(year) {
+    @tighten(facts, Date { ..added, year: @year_ahead(year, added.year, reach) })
+  }
+}
+
+// Guesses where a run of dates that has gone from one year to another will be some steps later, so
+// that those steps needn't be carried. Any guess is safe. It goes further the more the run has
+// cost, and the more limits the last step reached, so n such dates are carried about sqrt(n) times.
+fn Limits.year_ahead(self, previous: Year, latest: Year, reach: Int) -> Year {
+  passes = @date_work / @years.size
+  steps = fewest_steps_ahead * (passes * reach / @years.size)
+  (latest + steps * (latest - previous)).clamp(-max_year, max_year)
 }
 
 // Takes in a fact that contradicts no bound, and is about to be added.
@@ -148,18 +172,18 @@ fn Limits.pass_on(edit self, facts: Facts, fact: Fact, side: Side) {
   @tighten(facts, Date { context: fact.end(direction), side, year })
 }
 
-// Carries a date as far as it says anything new.
-fn Limits.tighten(edit self, facts: Facts, date: Date) {
+// Carries a date as far as it says anything new, and returns how many limits that set.
+fn Limits.tighten(edit self, facts: Facts, date: Date) -> ignorable Int {
   proved require @agree_with(facts)
   claim @agree_with(facts) and @cover(date.context, date.side, date.year)
   claim @differ_by(old self, facts, date)
 
   Date { context, side, year } = date
-  if @cover(context, side, year) { return }
+  if @cover(context, side, year) { return 0 }
   direction = side.away_from_dates()
   proof loops.chain_is_evidence(facts, [], context, context)
   @years[(context, side)] = year
-  var pending: List<Context> = [context]
+  var pending: List<Context> = [context], reach = 0
   while pending.pop() is some(next) {
     invariant @differ_by(old self, facts, date) and @year(context, side) == year
     invariant every waiting in pending {
@@ -172,6 +196,7 @@ fn Limits.tighten(edit self, facts: Facts, date: Date) {
       }
     }
 
+    reach += 1
     leaving = facts.leaving(next, direction)
     for at, fact in leaving {
       invariant @differ_by(old self, facts, date)
@@ -198,6 +223,8 @@ fn Limits.tighten(edit self, facts: Facts, date: Date) {
       pending.push(end)
     }
   }
+
+  reach
 }
 
 // Any limit that has changed was looser than the date, which bears on it, and now has its year.

@@ -380,6 +380,40 @@ test "corrections to a dated site agree with the model" {
   }
 }
 
+// Limits only run ahead of the dates after many more of them than the runs above have.
+test "a long run of ever tighter dates agrees with the model" {
+  count = 30
+  var rng = random.new(each(0..2)), sequence = Sequence.new(), model = Model { count }
+  for context in 1..count {
+    step_both(edit sequence, edit model, :observe, context, context - 1)
+  }
+
+  is_rising = each(true, false)
+  for step in 0..100 {
+    date = if is_rising {
+      date_of(:date_from, count - 1, step)
+    } else {
+      date_of(:date_by, 0, 200 - step)
+    }
+
+    sequence.add_date(date)
+    model.dates.add(date)
+  }
+
+  // These years are on both sides of where the run ended.
+  changes: List<Change> = [:date_from, :date_by, :withdraw_from, :withdraw_by]
+  for _ in 0..12 {
+    change = changes[rng.below(changes.size)]
+    (a, b) = rng.choice(model.withdrawable(change)) else (rng.below(count), 95 + rng.below(10))
+    step_both(edit sequence, edit model, change, a, b)
+    for side in Side.all {
+      expect List.filled_by(count, at => sequence.bound(at, side)?.date.year) == model.bounds(side)
+    }
+  }
+
+  expect matrix.of(sequence) == model.deposits()
+}
+
 // The matrix is worked out 64 deposits at a time, so this has links within and across the blocks.
 test "a matrix of several blocks agrees with the model" {
   count = each(64, 65, 170)

@@ -177,6 +177,16 @@ test "a change that makes a loop is refused as one, though it contradicts dates 
   expect sequence.equate(2, 1) fails :contradicts([_])
 }
 
+// For a sequence that has only ever had numbers below 10.
+fn expect_exact_limits(sequence: Sequence) {
+  exact = Limits.exact(sequence.facts, sequence.dates)
+  for context in 0..10 {
+    for side in Side.all {
+      expect sequence.limits.year(context, side) == exact.year(context, side)
+    }
+  }
+}
+
 test "a withdrawn record blocks nothing, and its limits go once they're in the way" {
   var sequence = observed([(3, 2), (2, 1)])
   sequence.add_date(formed_from(3, 900))
@@ -198,7 +208,7 @@ test "a withdrawn record blocks nothing, and its limits go once they're in the w
     else => sequence.equate(8, 1)
   }
 
-  expect sequence.limits == Limits.exact(sequence.facts, sequence.dates)
+  expect_exact_limits(sequence)
 }
 
 test "a limit that's too tight goes once questions or refusals have paid for that" {
@@ -221,6 +231,18 @@ test "a limit that's too tight goes once questions or refusals have paid for tha
   expect sequence == saved
 }
 
+test "limits that have run ahead of the dates block nothing, even at the last years" {
+  var sequence = Sequence.new()
+  for context in 0..50 { sequence.observe(context + 1, context) }
+  last = each(350, 9_999_998)
+  for back in reverse 0..100 { sequence.add_date(formed_from(50, last - back)) }
+  expect sequence.limits.cover(0, :from, last + 1)
+
+  expect sequence.add_date(formed_by(0, last - 1)) fails :contradicts_bound(bound)
+    and bound.date == formed_from(50, last)
+  sequence.add_date(formed_by(0, last))
+}
+
 test "a renumbered context takes its records with it, and its old number starts afresh" {
   var sequence = observed([(3, 2), (2, 1)])
   sequence.equate(2, 7)
@@ -231,7 +253,7 @@ test "a renumbered context takes its records with it, and its old number starts 
   expect sequence.dates == Set.of([formed_from(9, 100), formed_by(1, 200)])
   expect sequence.why_earlier(3, 1) == [observation(3, 9), observation(9, 1)]
   expect sequence.are_equated(7, 9) and not sequence.are_equated(9, 2)
-  expect sequence.limits == Limits.exact(sequence.facts, sequence.dates)
+  expect_exact_limits(sequence)
 
   sequence.observe(1, 2)
   sequence.add_date(formed_from(2, 300))
