@@ -53,3 +53,9 @@ cp right in
 awk -v n=$count 'BEGIN { for (i = 1; i <= 100; i++) print "renumber", i, "to", n - i }' >> in
 expect_matrix 1
 [ "$(grep -c 'is refused: it contradicts' err)" -eq 100 ]
+
+# A renumbering's time mustn't grow with the site's dates. Here every context has some, and is renumbered.
+awk 'BEGIN { for (i = 0; i < 100000; i++) { print "date", i, "from", -i; print "date", i, "by", i } }' > in
+awk '{ $2 += 100000; print }' in | "$PROGRAM" > expected
+awk 'BEGIN { for (i = 0; i < 100000; i++) print "renumber", i, "to", i + 100000 }' >> in
+expect_matrix 0

@@ -68,10 +68,14 @@ pub fn renumber_dates(
   claim are_dates_renumbered(old dates, dates, old_number, new_number)
 
   moved = finds.on(old_number)
-  dates.remove_all(moved)
   for date in moved {
-    invariant every other: Date { finds.has(other) == (dates.has(other) or _rest.has(other)) }
+    invariant finds.are_just(dates)
+    invariant every other: Date {
+      dates.has(other)
+        == ((old dates).has(other) and (other.context != old_number or _rest.has(other)))
+    }
 
+    dates.swap_remove(date)  // `remove_all` would go through all of the site's dates.
     finds.remove(date)
   }
 
