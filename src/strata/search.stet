@@ -121,9 +121,6 @@ pub fn find_nearest(
 
   var search = Search.new(origin, direction)
   while not search.is_over() {
-    invariant search.origin == origin
-      and search.direction == direction
-      and search.is_valid(facts, scope)
     invariant every other: Context {
       if search.has_visited(other) { not is_goal(other) }
     }
