@@ -190,9 +190,12 @@ The proofs rely on the claims of Stet's standard library and its graph package.
 
 - That calls end, and without a panic. A few assumptions are checked as the code runs, such as that
   the matrix has no loop and that no number overflows. Scripts try up to 100,000 contexts.
-- That edits stay quick on deep sites, recorded in several orders, and that 10,000 contexts with a
-  tenth of them dated take under ten seconds, even with a hundred renumberings. There's no test of
-  speed for questions, for changing dates to other years, or for refusals other than of renumberings.
+- That edits stay quick on deep sites, recorded in several orders. A site of 10,000 contexts with a
+  tenth of them dated has to take under ten seconds, even with a hundred renumberings, or a hundred
+  dates on each dated context. So does revising every date of a site of 30,000. After corrections, a
+  question or a refusal about the date of each of 10,000 contexts has to take under two seconds in all,
+  where the chains are short. There's no test of speed for `ask A before B`.
+- That `bound` and `ask_bound` pick the same chain where several tie.
 - The rest of the command: reading each line, taking the lines in turn, what it prints, and its exit
   code. It's run on generated files, and its answers, refusals and matrix are compared in full with
   what the library returns for the same calls. Input or output that fails has only fixed examples.
@@ -203,21 +206,29 @@ spec.
 
 ## Speed
 
+These times are from one machine, where they varied by up to twice from run to run. The sites have
+three observations for each context, and a dated site has dates on a tenth of its contexts.
+
+| File | 10,000 contexts | 100,000 contexts |
+|-|-|-|
+| In the order of digging, with no dates, or with its dates first or shuffled | 0.1 s | 1 to 2 s |
+| With its dates last, and each tighter than the one before | 0.2 s | 8 s |
+| The same, with twenty dates on each side of a dated context | 0.4 s | 25 to 45 s |
+| With one date withdrawn, and then every context's date asked | 0.1 s | 1 to 2 s |
+| With every date revised by a few years | 0.1 s | 1 to 2 s |
+| Dated, and then with every context renumbered | 0.1 s | 1 to 2 s |
+
 An edit is quickest at the top or the bottom of what's known, so the order of a very large file
-matters. With three observations for each of 100,000 contexts, a file took 1 s in the order of
-digging, and up to 5 s shuffled.
+matters. With 100,000 contexts, a file took up to 5 s shuffled, and a dated one up to 40 s with its
+lines sorted as text. The matrix's time grows with the square of the size, and a million contexts took
+one to two minutes.
 
-Any one call may still go through the whole sequence. On 30,000 contexts, a far-reaching question
-took about 4 ms, and so did an edit that reversed the order of the site's two halves. The matrix's
-time grows with the square of the size, and a million contexts took 75 s.
+Any one call may still go through the whole sequence. On 30,000 contexts, a far-reaching question took
+up to 10 ms, and an edit that reversed the order of the site's two halves up to 20 ms. On 10,000, a
+renumbering that was refused for a loop through the whole site took about 10 ms, and `ask date` up to
+1 ms.
 
-A date's time goes on the bounds that it tightens. With a tenth of the contexts dated, 10,000 took
-under 0.1 s and 100,000 about 1 s, with the dates first or shuffled. If the dates come last and each is
-tighter than the one before, the time grows with the square of the size: 10,000 contexts took up to
-3 s, and 50,000 took 49 s. On 10,000 contexts, `ask date` took up to 1 ms, or 3 ms if the record
-behind a bound had been withdrawn. A change that only fits because of a withdrawal has all bounds
-worked out again, which took up to 7 ms.
-
-A renumbering costs an equation, and then goes through the context's own records and all the site's
-dates. On 10,000 dated contexts, a hundred of them added up to 0.3 s, which was when most were refused.
-Renumbering every context added under 0.1 s there, and about 5 s on 100,000.
+A withdrawal itself takes no time to speak of. The next few questions or checks that it affects take
+longer, up to 3 ms each on 10,000 contexts, and then all bounds are worked out afresh. The same goes
+after a long run of ever tighter dates. The library's `bound` can't work them out afresh, so it may
+take that long on every call. Use `ask_bound` for many questions.

@@ -31,7 +31,7 @@ pub fn find_bound(
     return bound
   }
 
-  // The limit came from a record that has been withdrawn.
+  // The limit came from a record that has been withdrawn, or has run ahead of the dates.
   year = try tightest_year(facts, dates, finds, limits, context, side, edit work)
   nearest_date(facts, dates, limits, context, side, year, edit work)
 }
