@@ -1,11 +1,5 @@
 import ./dates { formed_by, formed_from }
-import ./facts { observation }
-
-fn observed(pairs: [(Context, Context)]) -> Sequence {
-  var sequence = Sequence.new()
-  for (earlier, later) in pairs { sequence.observe(earlier, later) }
-  sequence
-}
+import ./helpers { observed }
 
 // Each link that's shown, as (earlier, later).
 fn links(sequence: Sequence) -> List<(Context, Context)> {

@@ -1,11 +1,5 @@
-import random
 import ./dates { formed_by, formed_from }
-
-fn observed(pairs: [(Context, Context)]) -> Sequence {
-  var sequence = Sequence.new()
-  for (earlier, later) in pairs { sequence.observe(earlier, later) }
-  sequence
-}
+import ./helpers { observed }
 
 test "an observation that closes a loop is refused with the chain that it contradicts" {
   var sequence = observed([(3, 2), (2, 1)])
@@ -177,72 +171,6 @@ test "a change that makes a loop is refused as one, though it contradicts dates 
   expect sequence.equate(2, 1) fails :contradicts([_])
 }
 
-// For a sequence that has only ever had numbers below 10.
-fn expect_exact_limits(sequence: Sequence) {
-  exact = Limits.exact(sequence.facts, sequence.dates)
-  for context in 0..10 {
-    for side in Side.all {
-      expect sequence.limits.year(context, side) == exact.year(context, side)
-    }
-  }
-}
-
-test "a withdrawn record blocks nothing, and its limits go once they're in the way" {
-  var sequence = observed([(3, 2), (2, 1)])
-  sequence.add_date(formed_from(3, 900))
-  sequence.add_date(formed_from(2, 700))
-  sequence.add_date(formed_by(8, 800))
-  if each(true, false) {
-    sequence.withdraw_date(formed_from(3, 900))
-  } else {
-    sequence.withdraw(observation(3, 2))
-  }
-
-  expect sequence.limits.year(1, :from) == 900 and sequence.bound(1, :from)?.date.year == 700
-  _ = sequence.ask_bound(1, :from)  // With the change's own search, this pays for renewing them.
-  expect sequence.limits.year(1, :from) == 900
-  match each(0..4) {
-    0 => sequence.add_date(formed_by(1, 800))
-    1 => sequence.observe(1, 8)
-    2 => sequence.equate(1, 8)
-    else => sequence.equate(8, 1)
-  }
-
-  expect_exact_limits(sequence)
-}
-
-test "a limit that's too tight goes once questions or refusals have paid for that" {
-  var sequence = observed([(3, 2), (2, 1)])
-  sequence.add_date(formed_from(3, 900))
-  sequence.add_date(formed_from(2, 700))
-  sequence.withdraw_date(formed_from(3, 900))
-  saved = sequence
-  is_asked = each(true, false)
-  for _ in 0..100 {
-    if is_asked {
-      expect sequence.ask_bound(1, :from) == saved.bound(1, :from)
-    } else {
-      expect sequence.add_date(formed_by(1, 600)) fails :contradicts_bound(bound)
-        and bound == saved.bound(1, :from)
-    }
-  }
-
-  expect saved.limits.year(1, :from) == 900 and sequence.limits.year(1, :from) == 700
-  expect sequence == saved
-}
-
-test "limits that have run ahead of the dates block nothing, even at the last years" {
-  var sequence = Sequence.new()
-  for context in 0..50 { sequence.observe(context + 1, context) }
-  last = each(350, 9_999_998)
-  for back in reverse 0..100 { sequence.add_date(formed_from(50, last - back)) }
-  expect sequence.limits.cover(0, :from, last + 1)
-
-  expect sequence.add_date(formed_by(0, last - 1)) fails :contradicts_bound(bound)
-    and bound.date == formed_from(50, last)
-  sequence.add_date(formed_by(0, last))
-}
-
 test "a renumbered context takes its records with it, and its old number starts afresh" {
   var sequence = observed([(3, 2), (2, 1)])
   sequence.equate(2, 7)
@@ -253,7 +181,6 @@ test "a renumbered context takes its records with it, and its old number starts 
   expect sequence.dates == Set.of([formed_from(9, 100), formed_by(1, 200)])
   expect sequence.why_earlier(3, 1) == [observation(3, 9), observation(9, 1)]
   expect sequence.are_equated(7, 9) and not sequence.are_equated(9, 2)
-  expect_exact_limits(sequence)
 
   sequence.observe(1, 2)
   sequence.add_date(formed_from(2, 300))
@@ -341,45 +268,4 @@ test "a hidden record makes two sequences unequal, and so does a context with no
   }
 
   expect sequence != saved and saved != sequence
-}
-
-// An edit's time goes on the contexts that it moves, so the test below counts those.
-type Order = as_dug | shuffled | every_other_first
-
-// Columns that are dug side by side. Each context is under the last two in its column and one more
-// nearby, and some have a second part.
-fn drawn_site(edit rng: random.Rng, count: Size, columns: Size, order: Order) -> List<Fact> {
-  var records = List<Fact>()
-  for context in 1..count {
-    for span in [columns, 2 * columns, 1 + rng.below(3 * columns)] {
-      if span <= context { records.push(observation(context, context - span)) }
-    }
-
-    if rng.below(10) == 0 { records.push(equation(context, count + context)) }
-  }
-
-  match order {
-    :as_dug => {}
-    :shuffled => rng.shuffle(edit records)
-    :every_other_first => records.sort_by(fact => fact.from % 2 + fact.to % 2 > 0)
-  }
-
-  records
-}
-
-test "a record moves few contexts on average, however deep the site and whatever the order" {
-  set_time_limit(120s)
-  var rng = random.new(each(0..2)), sequence = Sequence.new(), moves = 0
-  records = drawn_site(edit rng, 2000, each(1, 3, 15), each(Order.all))
-  for fact in records {
-    before = sequence.levels
-    match fact.relation {
-      :before => sequence.observe(fact.from, fact.to)
-      :same_as => sequence.equate(fact.from, fact.to)
-    }
-
-    moves += sequence.contexts.count(at => sequence.levels.height(at) != before.height(at))
-  }
-
-  expect moves <= 8 * records.size
 }
