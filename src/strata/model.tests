@@ -1,10 +1,11 @@
 // Compares the library with a slow model that's written from SPEC.md and the rules for dates and
 // renumbering, and calls none of its code.
 import random
-import ./dates { Bound, Date, Side, Year }
+import ./dates { Bound, Date, Side, Year, formed_by, formed_from }
 import ./facts { Fact, equation, observation }
 import ./matrix { Deposit }
 import ./sequence { Sequence }
+import ./steps { Change, SmallStep, Step, apply, draw_step }
 
 type Pair = (Int, Int)
 type Table = List<List<Bool>>
@@ -146,25 +147,6 @@ fn ends(date: Date, context: Int) -> Pair {
   if date.side == :from { (date.context, context) } else { (context, date.context) }
 }
 
-type Change =
-  | add
-  | observe
-  | equate
-  | withdraw_observation
-  | withdraw_equation
-  | separate
-  | renumber
-  | date_from
-  | date_by
-  | withdraw_from
-  | withdraw_by
-
-// For a change of dates, the second number picks the year. Some of those are BC.
-fn date_of(change: Change, a: Size, b: Size) -> Date {
-  side: Side = if change is :date_from | :withdraw_from { :from } else { :by }
-  Date { context: a, side, year: b - 2 }
-}
-
 fn renumbered(context: Int, a: Size, b: Size) -> Size {
   if context == a { b } else { context }
 }
@@ -174,7 +156,8 @@ fn renumbered_pairs(pairs: Set<Pair>, a: Size, b: Size) -> Set<Pair> {
 }
 
 // The model after a change, whatever that contradicts, or none if it needs what isn't there.
-fn Model.after(self, change: Change, a: Size, b: Size) -> Model? {
+fn Model.after(self, step: Step) -> Model? {
+  Step { change, a, b, .. } = step
   var next = copy self
   match change {
     :add => next.contexts.add(a)
@@ -201,44 +184,26 @@ fn Model.after(self, change: Change, a: Size, b: Size) -> Model? {
     }
     :date_from | :date_by => {
       next.contexts.add(a)
-      next.dates.add(date_of(change, a, b))
+      next.dates.add(step.date())
     }
-    :withdraw_from | :withdraw_by => if not next.dates.swap_remove(date_of(change, a, b)) {
-      return none
-    }
+    :withdraw_from | :withdraw_by => if not next.dates.swap_remove(step.date()) { return none }
   }
 
   next
 }
 
-fn Model.is_acceptable_after(self, change: Change, a: Size, b: Size) -> Bool {
-  not (@has_loop() or @has_impossible_bounds() or (change == :separate and @equal()[a][b]))
+fn Model.is_acceptable_after(self, step: Step) -> Bool {
+  are_still_equated = step.change == :separate and @equal()[step.a][step.b]
+  not (@has_loop() or @has_impossible_bounds() or are_still_equated)
 }
 
-fn apply(edit sequence: Sequence, change: Change, a: Size, b: Size) {
-  match change {
-    :add => sequence.add_context(a)
-    :observe => sequence.observe(a, b)
-    :equate => sequence.equate(a, b)
-    :withdraw_observation => sequence.withdraw(observation(a, b))
-    :withdraw_equation => sequence.withdraw(equation(a, b))
-    :separate => sequence.separate(a, b)
-    :renumber => sequence.renumber(a, b)
-    :date_from | :date_by => sequence.add_date(date_of(change, a, b))
-    :withdraw_from | :withdraw_by => sequence.withdraw_date(date_of(change, a, b))
-  }
-}
-
-fn step_both(edit sequence: Sequence, edit model: Model, change: Change, a: Size, b: Size) {
+fn step_both(edit sequence: Sequence, edit model: Model, step: Step) {
+  Step { change, a, b, .. } = step
   before = sequence
-  changed = model.after(change, a, b)
-  expected = if changed is some(next) and next.is_acceptable_after(change, a, b) {
-    changed
-  } else {
-    none
-  }
+  changed = model.after(step)
+  expected = if changed is some(next) and next.is_acceptable_after(step) { changed } else { none }
 
-  apply(edit sequence, change, a, b) catch refusal {
+  apply(edit sequence, step) catch refusal {
     expect expected is none and sequence == before
     match refusal {
       :contradicts(chain) => expect model.is_shortest_chain(chain, b, a)
@@ -321,26 +286,23 @@ fn expect_same(sequence: Sequence, model: Model) {
   expect matrix.of(sequence) == model.deposits()
 }
 
-type Few = Int where 0 <= it < 5
-
-test "any edits agree with the model" (steps: List<(Change, Few, Few)>) {
+test "any edits agree with the model" (drawn: List<SmallStep>) {
   var sequence = Sequence.new(), model = Model { count: 5 }
-  for (change, a, b) in steps {
-    step_both(edit sequence, edit model, change, a, b)
+  for small in drawn {
+    step_both(edit sequence, edit model, small.step())
     expect_same(sequence, model)
   }
 }
 
-// The numbers with which a change would take back a record that stands.
-fn Model.withdrawable(self, change: Change) -> List<Pair> {
+// The steps of this kind that would take back a record that stands.
+fn Model.withdrawals(self, change: Change) -> List<Step> {
   match change {
     :add | :observe | :equate | :renumber | :date_from | :date_by => []
-    :withdraw_observation => @observations.keys()
-    :withdraw_equation | :separate => @equations.keys()
-    :withdraw_from | :withdraw_by => @dates.filter_map(date => {
-      (a, b) = (Int(date.context), date.year + 2)
-      if date_of(change, a, b) == date { (a, b) } else { none }
-    })
+    :withdraw_observation => @observations.map(((a, b)) => Step { change, a, b })
+    :withdraw_equation | :separate => @equations.map(((a, b)) => Step { change, a, b })
+    :withdraw_from | :withdraw_by => @dates
+      .filter(date => change.side == date.side)
+      .map(date => Step { change, a: date.context, year: date.year })
   }
 }
 
@@ -348,12 +310,12 @@ fn Model.withdrawable(self, change: Change) -> List<Pair> {
 test "a long run of edits agrees with the model" {
   has_dates = each(false, true)
   var rng = random.new(each(0..8)), sequence = Sequence.new(), model = Model { count: 7 }
-  var changes = Change.all.filter(change => has_dates or Int(change) < Int(Change.date_from))
+  var changes = Change.all.filter(change => has_dates or change.side is none)
   if each(false, true) { changes.retain(change => change != :renumber) }
   for _ in 0..300 {
     change = changes[rng.below(changes.size)]
-    (a, b) = rng.choice(model.withdrawable(change)) else (rng.below(7), rng.below(7))
-    step_both(edit sequence, edit model, change, a, b)
+    step = rng.choice(model.withdrawals(change)) else draw_step(edit rng, change, model.count)
+    step_both(edit sequence, edit model, step)
     expect_same(sequence, model)
   }
 }
@@ -374,8 +336,8 @@ test "corrections to a dated site agree with the model" {
 
     is_renumbering = has_renumbering and rng.below(5) == 0
     change = if is_renumbering { Change.renumber } else { changes[rng.below(changes.size)] }
-    (a, b) = rng.choice(model.withdrawable(change)) else (rng.below(count), rng.below(count))
-    step_both(edit sequence, edit model, change, a, b)
+    step = rng.choice(model.withdrawals(change)) else draw_step(edit rng, change, count)
+    step_both(edit sequence, edit model, step)
     expect_same(sequence, model)
   }
 }
@@ -385,17 +347,12 @@ test "a long run of ever tighter dates agrees with the model" {
   count = 30
   var rng = random.new(each(0..2)), sequence = Sequence.new(), model = Model { count }
   for context in 1..count {
-    step_both(edit sequence, edit model, :observe, context, context - 1)
+    step_both(edit sequence, edit model, Step { change: :observe, a: context, b: context - 1 })
   }
 
   is_rising = each(true, false)
-  for step in 0..100 {
-    date = if is_rising {
-      date_of(:date_from, count - 1, step)
-    } else {
-      date_of(:date_by, 0, 200 - step)
-    }
-
+  for turn in 0..100 {
+    date = if is_rising { formed_from(count - 1, -2 + turn) } else { formed_by(0, 198 - turn) }
     sequence.add_date(date)
     model.dates.add(date)
   }
@@ -404,8 +361,9 @@ test "a long run of ever tighter dates agrees with the model" {
   changes: List<Change> = [:date_from, :date_by, :withdraw_from, :withdraw_by]
   for _ in 0..12 {
     change = changes[rng.below(changes.size)]
-    (a, b) = rng.choice(model.withdrawable(change)) else (rng.below(count), 95 + rng.below(10))
-    step_both(edit sequence, edit model, change, a, b)
+    step = rng.choice(model.withdrawals(change))
+      else Step { change, a: rng.below(count), year: 93 + rng.below(10) }
+    step_both(edit sequence, edit model, step)
     for side in Side.all {
       expect List.filled_by(count, at => sequence.bound(at, side)?.date.year) == model.bounds(side)
     }
