@@ -8,6 +8,11 @@ fn with_tool(scene: fn()) {
   scenarios.run(main, autostart: false, files: [("in", "2 before 1\r\n3 before 2")], scene)
 }
 
+// Runs the command with this text as its standard input.
+fn expect_run(input: Str, expected: CommandResult) {
+  with_tool(() => { expect run_command("", input: input) == expected })
+}
+
 test "the edits come from a file or from standard input" with scenarios {
   with_tool(() => {
     expect run_command("in")
@@ -18,9 +23,8 @@ test "the edits come from a file or from standard input" with scenarios {
 }
 
 test "a comment ends at a carriage return" with scenarios {
-  with_tool(() => {
-    expect run_command("", input: "# Trench 1\r2 before 1 # the floor\r3 before 2\r")
-      == CommandResult { stdout: "row 1\n  1 after 2\nrow 2\n  2 after 3\nrow 3\n  3\n" }
+  expect_run("# Trench 1\r2 before 1 # the floor\r3 before 2\r", CommandResult {
+    stdout: "row 1\n  1 after 2\nrow 2\n  2 after 3\nrow 3\n  3\n",
   })
 }
 
@@ -46,9 +50,7 @@ test "a question is answered from the lines above it" with scenarios {
       22
 
     """
-  with_tool(() => {
-    expect run_command("", input: input) == CommandResult { stdout }
-  })
+  expect_run(input, CommandResult { stdout })
 }
 
 test "each refused edit is explained, and the others are applied" with scenarios {
@@ -76,9 +78,7 @@ test "each refused edit is explained, and the others are applied" with scenarios
 
     """
   stdout = "row 1\n  1 after 2\nrow 2\n  2 = 4 = 5 after 3\nrow 3\n  3\n"
-  with_tool(() => {
-    expect run_command("", input: input) == CommandResult { exit_code: 1, stdout, stderr }
-  })
+  expect_run(input, CommandResult { exit_code: 1, stdout, stderr })
 }
 
 test "a date is carried through observations and equations" with scenarios {
@@ -108,9 +108,7 @@ test "a date is carried through observations and equations" with scenarios {
       12 (from 350, by 410)
 
     """
-  with_tool(() => {
-    expect run_command("", input: input) == CommandResult { stdout }
-  })
+  expect_run(input, CommandResult { stdout })
 }
 
 test "an observation that contradicts two dates is refused with both" with scenarios {
@@ -133,9 +131,7 @@ test "an observation that contradicts two dates is refused with both" with scena
 
     """
   stderr = "harris: line 5 is refused: it contradicts date 4 from 1200, 4 before 3, 2 before 1, date 1 by 1100\n"
-  with_tool(() => {
-    expect run_command("", input: input) == CommandResult { exit_code: 1, stdout, stderr }
-  })
+  expect_run(input, CommandResult { exit_code: 1, stdout, stderr })
 }
 
 test "years may be BC, and two bounds may be equal" with scenarios {
@@ -159,9 +155,7 @@ test "years may be BC, and two bounds may be equal" with scenarios {
 
     """
   stderr = "harris: line 4 is refused: it contradicts 3 before 2, 2 before 1, date 1 by -43\n"
-  with_tool(() => {
-    expect run_command("", input: input) == CommandResult { exit_code: 1, stdout, stderr }
-  })
+  expect_run(input, CommandResult { exit_code: 1, stdout, stderr })
 }
 
 test "a hidden date takes over when the tighter one is withdrawn" with scenarios {
@@ -185,9 +179,7 @@ test "a hidden date takes over when the tighter one is withdrawn" with scenarios
 
     """
   stderr = "harris: line 5 is refused: it contradicts date 6 from 900, 6 before 5, date 8 by 800\n"
-  with_tool(() => {
-    expect run_command("", input: input) == CommandResult { exit_code: 1, stdout, stderr }
-  })
+  expect_run(input, CommandResult { exit_code: 1, stdout, stderr })
 }
 
 test "a date stays on its own context through an equation and a separation" with scenarios {
@@ -217,9 +209,7 @@ test "a date stays on its own context through an equation and a separation" with
 
     """
   stderr = "harris: line 7 is refused: that isn't recorded\n"
-  with_tool(() => {
-    expect run_command("", input: input) == CommandResult { exit_code: 1, stdout, stderr }
-  })
+  expect_run(input, CommandResult { exit_code: 1, stdout, stderr })
 }
 
 test "a loop is reported before a clash of dates" with scenarios {
@@ -237,9 +227,7 @@ test "a loop is reported before a clash of dates" with scenarios {
 
     """
   stderr = "harris: line 4 is refused: it contradicts 2 before 1\n"
-  with_tool(() => {
-    expect run_command("", input: input) == CommandResult { exit_code: 1, stdout, stderr }
-  })
+  expect_run(input, CommandResult { exit_code: 1, stdout, stderr })
 }
 
 test "the evidence is the nearest date of the year, and a repeated date is one record"
@@ -270,9 +258,7 @@ test "the evidence is the nearest date of the year, and a repeated date is one r
       3
 
     """
-  with_tool(() => {
-    expect run_command("", input: input) == CommandResult { stdout }
-  })
+  expect_run(input, CommandResult { stdout })
 }
 
 test "a year that's out of range stops the whole file" with scenarios {
@@ -282,9 +268,7 @@ test "a year that's out of range stops the whole file" with scenarios {
     date 2 by 10000000
     """
   stderr = "harris: line 3: a year has to be made of digits, after a minus sign for BC, from -9999999 to 9999999\n"
-  with_tool(() => {
-    expect run_command("", input: input) == CommandResult { exit_code: 2, stderr }
-  })
+  expect_run(input, CommandResult { exit_code: 2, stderr })
 }
 
 test "answers and the matrix use a context's new number" with scenarios {
@@ -308,9 +292,7 @@ test "answers and the matrix use a context's new number" with scenarios {
       12
 
     """
-  with_tool(() => {
-    expect run_command("", input: input) == CommandResult { stdout }
-  })
+  expect_run(input, CommandResult { stdout })
 }
 
 test "a number that's in use keeps its records, and gains the renumbered ones" with scenarios {
@@ -336,9 +318,7 @@ test "a number that's in use keeps its records, and gains the renumbered ones" w
       206 (by 410)
 
     """
-  with_tool(() => {
-    expect run_command("", input: input) == CommandResult { stdout }
-  })
+  expect_run(input, CommandResult { stdout })
 }
 
 test "records that become the same are one, and are withdrawn by the new number" with scenarios {
@@ -359,9 +339,7 @@ test "records that become the same are one, and are withdrawn by the new number"
 
     """
   stderr = "harris: line 8 is refused: that isn't recorded\n"
-  with_tool(() => {
-    expect run_command("", input: input) == CommandResult { exit_code: 1, stdout, stderr }
-  })
+  expect_run(input, CommandResult { exit_code: 1, stdout, stderr })
 }
 
 test "hidden records are renumbered too" with scenarios {
@@ -383,9 +361,7 @@ test "hidden records are renumbered too" with scenarios {
       9 (from 100)
 
     """
-  with_tool(() => {
-    expect run_command("", input: input) == CommandResult { stdout }
-  })
+  expect_run(input, CommandResult { stdout })
 }
 
 test "an equation between the two numbers becomes one of the new number with itself"
@@ -408,9 +384,7 @@ test "an equation between the two numbers becomes one of the new number with its
       7
 
     """
-  with_tool(() => {
-    expect run_command("", input: input) == CommandResult { stdout }
-  })
+  expect_run(input, CommandResult { stdout })
 }
 
 test "an old number may be used again, so two can be swapped" with scenarios {
@@ -430,9 +404,7 @@ test "an old number may be used again, so two can be swapped" with scenarios {
       1
 
     """
-  with_tool(() => {
-    expect run_command("", input: input) == CommandResult { stdout }
-  })
+  expect_run(input, CommandResult { stdout })
 }
 
 test "a context may be renumbered to its own number, but not once it's gone" with scenarios {
@@ -452,9 +424,7 @@ test "a context may be renumbered to its own number, but not once it's gone" wit
 
     """
   stderr = "harris: line 5 is refused: that isn't recorded\n"
-  with_tool(() => {
-    expect run_command("", input: input) == CommandResult { exit_code: 1, stdout, stderr }
-  })
+  expect_run(input, CommandResult { exit_code: 1, stdout, stderr })
 }
 
 test "a malformed renumbering is told its form" with scenarios {
@@ -463,9 +433,7 @@ test "a malformed renumbering is told its form" with scenarios {
     renumber 2 3
     """
   stderr = "harris: line 2: expected 'renumber A to B', where A and B are made of digits alone, and aren't above 9223372036854775807\n"
-  with_tool(() => {
-    expect run_command("", input: input) == CommandResult { exit_code: 2, stderr }
-  })
+  expect_run(input, CommandResult { exit_code: 2, stderr })
 }
 
 test "a renumbering that would make a loop or cross two bounds is refused" with scenarios {
@@ -492,9 +460,7 @@ test "a renumbering that would make a loop or cross two bounds is refused" with 
     harris: line 6 is refused: it contradicts date 250 from 300, 250 before 204, date 7 by 200
 
     """
-  with_tool(() => {
-    expect run_command("", input: input) == CommandResult { exit_code: 1, stdout, stderr }
-  })
+  expect_run(input, CommandResult { exit_code: 1, stdout, stderr })
 }
 
 test "a withdrawn date leaves the bounds that the other dates give" with scenarios {
@@ -522,9 +488,7 @@ test "a withdrawn date leaves the bounds that the other dates give" with scenari
       3
 
     """
-  with_tool(() => {
-    expect run_command("", input: input) == CommandResult { stdout }
-  })
+  expect_run(input, CommandResult { stdout })
 }
 
 test "a withdrawn observation cuts a date off only where no other chain carries it" with scenarios {
@@ -553,9 +517,7 @@ test "a withdrawn observation cuts a date off only where no other chain carries 
 
     """
   stderr = "harris: line 10 is refused: it contradicts date 4 from 500, 4 before 3, 3 before 1\n"
-  with_tool(() => {
-    expect run_command("", input: input) == CommandResult { exit_code: 1, stdout, stderr }
-  })
+  expect_run(input, CommandResult { exit_code: 1, stdout, stderr })
 }
 
 test "a separation cuts a date off from a whole ring of equations" with scenarios {
@@ -583,9 +545,7 @@ test "a separation cuts a date off from a whole ring of equations" with scenario
       4 (from 300)
 
     """
-  with_tool(() => {
-    expect run_command("", input: input) == CommandResult { stdout }
-  })
+  expect_run(input, CommandResult { stdout })
 }
 
 test "the next of a context's many dates takes over from a withdrawn one" with scenarios {
@@ -616,9 +576,7 @@ test "the next of a context's many dates takes over from a withdrawn one" with s
 
     """
   stderr = "harris: line 9 is refused: it contradicts 2 before 1, date 1 by 20\n"
-  with_tool(() => {
-    expect run_command("", input: input) == CommandResult { exit_code: 1, stdout, stderr }
-  })
+  expect_run(input, CommandResult { exit_code: 1, stdout, stderr })
 }
 
 test "dates can be revised past the ones that were withdrawn" with scenarios {
@@ -649,9 +607,7 @@ test "dates can be revised past the ones that were withdrawn" with scenarios {
       10 (from -4, by -2)
 
     """
-  with_tool(() => {
-    expect run_command("", input: input) == CommandResult { stdout }
-  })
+  expect_run(input, CommandResult { stdout })
 }
 
 test "a renumbered date takes over from a withdrawn one of the same year" with scenarios {
@@ -678,9 +634,7 @@ test "a renumbered date takes over from a withdrawn one of the same year" with s
 
     """
   stderr = "harris: line 8 is refused: it contradicts date 8 from 70, 8 before 2, 2 before 1, date 3 by 50\n"
-  with_tool(() => {
-    expect run_command("", input: input) == CommandResult { exit_code: 1, stdout, stderr }
-  })
+  expect_run(input, CommandResult { exit_code: 1, stdout, stderr })
 }
 
 test "lines after a refused renumbering apply as though it weren't there" with scenarios {
@@ -699,9 +653,7 @@ test "lines after a refused renumbering apply as though it weren't there" with s
 
     """
   stderr = "harris: line 3 is refused: it contradicts 1 before 2\n"
-  with_tool(() => {
-    expect run_command("", input: input) == CommandResult { exit_code: 1, stdout, stderr }
-  })
+  expect_run(input, CommandResult { exit_code: 1, stdout, stderr })
 }
 
 test "every mistake in a file is reported, and no matrix is printed" with scenarios {
@@ -710,9 +662,9 @@ test "every mistake in a file is reported, and no matrix is printed" with scenar
     harris: line 5: a context's number can't be above 9223372036854775807
 
     """
-  with_tool(() => {
-    expect run_command("", input: "# Trench 1\n\n1a = 2\n2 before 1\ncontext 99999999999999999999")
-      == CommandResult { exit_code: 2, stderr }
+  expect_run("# Trench 1\n\n1a = 2\n2 before 1\ncontext 99999999999999999999", CommandResult {
+    exit_code: 2,
+    stderr,
   })
 }
 
@@ -899,9 +851,7 @@ fn Transcript.expected(self) -> CommandResult {
 test "any file prints what the library returns for its lines" (lines: List<Line>) with scenarios {
   var transcript = Transcript {}
   for line in lines { transcript.add(line) }
-  with_tool(() => {
-    expect run_command("", input: transcript.file) == transcript.expected()
-  })
+  expect_run(transcript.file, transcript.expected())
 }
 
 // Generated lists are short, so they seldom make a long chain, or withdraw a record that's there.
@@ -918,9 +868,7 @@ test "a long file prints what the library returns for its lines" (seed: u64) wit
     transcript.add(Line { verb, a, b, layout, ending })
   }
 
-  with_tool(() => {
-    expect run_command("", input: transcript.file) == transcript.expected()
-  })
+  expect_run(transcript.file, transcript.expected())
 }
 
 test "one mistake anywhere in a file stops all of it" (above: List<Line>, below: List<Line>)
@@ -929,7 +877,5 @@ test "one mistake anywhere in a file stops all of it" (above: List<Line>, below:
   input = start + "12a before 2\n" + below.map(line => line.text()).join("")
   line_number = above.sum(line => line.line_count()) + 1
   stderr = "harris: line {line_number}: a context's number has to be made of digits alone\n"
-  with_tool(() => {
-    expect run_command("", input: input) == CommandResult { exit_code: 2, stderr }
-  })
+  expect_run(input, CommandResult { exit_code: 2, stderr })
 }
