@@ -1,13 +1,13 @@
 #!/bin/sh
-# Runs the built program, $PROGRAM, on a site of 10,000 contexts, with three observations each and a
-# tenth of them dated. That has to take under ten seconds, whether its dates come first or last.
+# Checks that a dated site of 10,000 contexts gives the right matrix in under ten seconds: with its
+# dates first or last, with records withdrawn and made again, and with long runs of ever tighter dates.
 set -eu
+. "$(dirname "$0")/helpers.sh"
 count=10000
+seconds=10
 
-awk -v n=$count 'BEGIN {
-  for (i = 1; i < n; i++) for (span = 1; span <= 3 && span <= i; span++) print i, "before", i - span
-}' > dug
-awk 'BEGIN { srand(1) } { print rand(), $0 }' dug | sort -n | cut -d ' ' -f 2- > shuffled
+dug_site $count > dug
+shuffle 1 < dug > shuffled
 
 # This is the costliest order. Each date is tighter than the last, for all that it bears on.
 awk -v n=$count 'BEGIN {
@@ -25,25 +25,20 @@ awk -v n=$count 'BEGIN {
   }
 }' > expected
 
-for files in "dates dug" "dug dates" "dates shuffled" "shuffled dates"; do
-  cat $files > in
-  (ulimit -t 10; "$PROGRAM" in > out)
-  cmp expected out
-done
+expect_output 0 dates dug
+expect_output 0 dug dates
+expect_output 0 dates shuffled
+expect_output 0 shuffled dates
 
 # Every third observation and every date is withdrawn and made again, which changes nothing.
-awk 'FILENAME == "dates" || NR % 3 == 0 { print "withdraw", $0; print }' dug dates >> in
-(ulimit -t 10; "$PROGRAM" in > out)
-cmp expected out
+awk 'FILENAME == "dates" || NR % 3 == 0 { print "withdraw", $0; print }' dug dates > remade
+expect_output 0 shuffled dates remade
 
-# The file `dates` has to give the same matrix after the site as before it, and in time.
+# The file `dates` has to give the same matrix after the site as before it.
 expect_quick_when_last() {
   echo "$1"
-  cat dates dug > in
-  (ulimit -t 10; "$PROGRAM" in > expected)
-  cat dug dates > in
-  (ulimit -t 10; "$PROGRAM" in > out)
-  cmp expected out
+  set_expected 0 dates dug
+  expect_output 0 dug dates
 }
 
 awk -v n=$count 'BEGIN {

@@ -1,7 +1,9 @@
 #!/bin/sh
-# Runs the built program, $PROGRAM, on sequences far larger than a real excavation's.
+# Checks the matrices of undated sites of up to 100,000 contexts, far more than a real excavation has.
 set -eu
+. "$(dirname "$0")/helpers.sh"
 count=100000
+seconds=30
 
 # One deep sequence, dug from the top. Each context is also observed under the topsoil, 0, and those
 # links are all hidden. Then one more line closes a loop through all the rest.
@@ -11,14 +13,10 @@ awk -v n=$count 'BEGIN {
 awk -v n=$count 'BEGIN {
   for (i = 0; i <= n; i++) { print "row", i + 1; print "  " i (i < n ? " after " i + 1 : "") }
 }' > expected
-"$PROGRAM" deep > out
-cmp expected out
+expect_output 0 deep
 
 echo "1 before $count" >> deep
-code=0
-"$PROGRAM" deep > out 2> err || code=$?
-[ $code = 1 ]
-cmp expected out
+expect_output 1 deep
 [ "$(tr ',' '\n' < err | wc -l)" -eq $((count - 1)) ]
 
 # One deposit in many parts, which are all separated again.
@@ -27,18 +25,16 @@ awk -v n=$count 'BEGIN {
   for (i = 1; i <= n; i++) print "separate", 0, i
 }' > wide
 awk -v n=$count 'BEGIN { print "row 1"; for (i = 0; i <= n; i++) print "  " i }' > expected
-"$PROGRAM" wide > out
-cmp expected out
+expect_output 0 wide
 
 # The order of the observations makes no difference to the matrix. Here most of them fall in the
 # middle of what's already known.
 awk 'BEGIN {
   for (i = 0; i < 30000; i++) { print i + 20, "before", i; print i + 21, "before", i; print i + 90, "before", i }
 }' > in_order
-awk 'BEGIN { srand(1) } { print rand(), $0 }' in_order | sort -n | cut -d ' ' -f 2- > shuffled
-"$PROGRAM" in_order > expected
-"$PROGRAM" shuffled > out
-cmp expected out
+shuffle 1 < in_order > shuffled
+set_expected 0 in_order
+expect_output 0 shuffled
 
 # A thin layer is found between each two that are known, in the order of digging. That needs about a
 # second, so the limit on processor time is only reached if each find moves much of the sequence.
@@ -49,5 +45,4 @@ awk -v n=$count 'BEGIN {
 awk -v n=$count 'BEGIN {
   for (i = 0; i <= n; i++) { print "row", i + 1; print "  " i (i < n ? " after " i + 1 : "") }
 }' > expected
-(ulimit -t 30; "$PROGRAM" refined > out)
-cmp expected out
+expect_output 0 refined

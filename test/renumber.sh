@@ -1,12 +1,15 @@
 #!/bin/sh
-# Runs the built program, $PROGRAM, on a dated site of 10,000 contexts with a hundred renumberings.
-# That has to take under ten seconds, and give the matrix of a site that was numbered rightly.
+# Checks that renumberings give the matrix of a site that was numbered rightly, in under ten seconds.
+# A dated site of 10,000 contexts gets a hundred that mend mistyped numbers, a hundred of its topsoil,
+# or a hundred that are refused. Last, each of 100,000 dated contexts is renumbered.
 set -eu
+. "$(dirname "$0")/helpers.sh"
 count=10000
+seconds=10
 
 # Prints the site's records, with one context in each hundred mistyped on this share of them. All
 # is under the topsoil, 0, so that one context is in very many records.
-site() {
+mistyped_site() {
   awk -v n=$count -v share="$1" '
     function typed(i) { return i % 100 == 0 && rand() < share ? n + i : i }
     BEGIN {
@@ -23,22 +26,14 @@ site() {
     }'
 }
 
-# Runs the file `in`, and checks its exit code and its matrix.
-expect_matrix() {
-  code=0
-  (ulimit -t 10; "$PROGRAM" in > out 2> err) || code=$?
-  [ $code = "$1" ]
-  cmp expected out
-}
+mistyped_site 0 > right
+set_expected 0 right
 
-site 0 > right
-"$PROGRAM" right > expected
-
-# If the slip is on every sheet, the right number is new. Otherwise it's in use.
+# If a number is mistyped in every record, the right one is new. Otherwise it's in use.
 for share in 1 0.5; do
-  site $share > in
+  mistyped_site $share > in
   awk -v n=$count 'BEGIN { for (i = 0; i < n; i += 100) print "renumber", n + i, "to", i }' >> in
-  expect_matrix 0
+  expect_output 0 in
 done
 
 # The topsoil is renumbered a hundred times, and ends with the number that it had.
@@ -46,16 +41,16 @@ cp right in
 awk -v n=$count 'BEGIN {
   for (i = 0; i < 100; i++) print "renumber", i * n, "to", (i + 1) % 100 * n
 }' >> in
-expect_matrix 0
+expect_output 0 in
 
 # Each of these would close a loop through most of the site.
 cp right in
 awk -v n=$count 'BEGIN { for (i = 1; i <= 100; i++) print "renumber", i, "to", n - i }' >> in
-expect_matrix 1
+expect_output 1 in
 [ "$(grep -c 'is refused: it contradicts' err)" -eq 100 ]
 
 # A renumbering's time mustn't grow with the site's dates. Here every context has some, and is renumbered.
 awk 'BEGIN { for (i = 0; i < 100000; i++) { print "date", i, "from", -i; print "date", i, "by", i } }' > in
 awk '{ $2 += 100000; print }' in | "$PROGRAM" > expected
 awk 'BEGIN { for (i = 0; i < 100000; i++) print "renumber", i, "to", i + 100000 }' >> in
-expect_matrix 0
+expect_output 0 in

@@ -1,37 +1,26 @@
 #!/bin/sh
-# Runs the built program, $PROGRAM, on a site of 30,000 contexts whose dates are all revised. That has
-# to take under ten seconds, and give the matrix of a site that only ever had the new dates.
+# Checks that revising every date of a site of 30,000 contexts takes under ten seconds, and gives the
+# matrix of a site that only ever had the new dates.
 set -eu
+. "$(dirname "$0")/helpers.sh"
 count=30000
+seconds=10
 
-awk -v n=$count 'BEGIN {
-  for (i = 1; i < n; i++) for (span = 1; span <= 3 && span <= i; span++) print i, "before", i - span
-}' > dug
+dug_site $count > dug
+site_dates $count > old_dates
 awk -v n=$count 'BEGIN { for (i = 0; i < n; i += 10) print i }' > from_the_top
 sort -rn from_the_top > from_the_bottom
-awk 'BEGIN { srand(1) } { printf "%f %s\n", rand(), $0 }' from_the_top | sort -n | cut -d ' ' -f 2 > shuffled
-
-# Prints every dated context's two dates, moved by this many years.
-dates() {
-  awk -v moved="$1" '{ print "date", $1, "from", moved - $1; print "date", $1, "by", moved + 5 - $1 }' from_the_top
-}
-
-# Runs the file `revised`, and compares its matrix with that of the file `fair`.
-expect_fair_matrix() {
-  echo "$1"
-  "$PROGRAM" fair > expected
-  (ulimit -t 10; "$PROGRAM" revised > out)
-  cmp expected out
-}
+shuffle 1 < from_the_top > shuffled
 
 for order in from_the_top from_the_bottom shuffled; do
   awk '{
     print "withdraw date", $1, "from", 0 - $1; print "withdraw date", $1, "by", 5 - $1
     print "date", $1, "from", 6 - $1; print "date", $1, "by", 8 - $1
   }' $order > revisions
-  dates 0 | cat - dug revisions > revised
-  grep -v withdraw revisions | cat - dug > fair
-  expect_fair_matrix "revised $order"
+  echo "revised $order"
+  grep -v withdraw revisions > new_dates
+  set_expected 0 new_dates dug
+  expect_output 0 old_dates dug revisions
 done
 
 # The rest are drawn. All dates move earlier or later, by a little or a lot. A new date is put on its
@@ -55,8 +44,10 @@ for most in 20 500 50000; do
         if (rand() < 0.7) { printf "%s", batch; batch = "" }
       }
       END { printf "%s", batch }' $order > revisions
-    dates 0 | cat - dug revisions > revised
-    { dates $moved; cat dug; grep = revisions; } > fair
-    expect_fair_matrix "moved by $moved years $order, as drawn from seed $seed"
+    echo "moved by $moved years $order, as drawn from seed $seed"
+    site_dates $count $moved > new_dates
+    grep = revisions > equations
+    set_expected 0 new_dates dug equations
+    expect_output 0 old_dates dug revisions
   done
 done
