@@ -5,7 +5,7 @@ import ./dating { bears_on, carries, is_bound, is_evidence, is_nearest }
 import ./facts { Context, Fact, Facts }
 import ./finds { Finds }
 import ./limits { Limits, chains_pass_limits_on, limits_cover_bounds }
-import ./loops
+import ./proofs/chaining
 import ./search { Scope, find_nearest, is_way }
 
 // Adds what its searches cost to `work`.
@@ -62,7 +62,7 @@ fn tightest_year(
   claim is_bound(facts, dates, context, side, result)
 
   proof limits_cover_bounds(limits, facts, dates)
-  proof loops.chain_is_evidence(facts, [], context, context)
+  proof chaining.chain_is_evidence(facts, [], context, context)
   direction = side.toward_dates()
   var best: Year? = none, found = Set.of([context]), leads = Heap<Lead>()
   leads.push(
@@ -99,7 +99,7 @@ fn tightest_year(
 
       end = fact.end(direction)
       if found.add(end) and limits.year(end, side) is some(year) {
-        proof loops.one_more_fact(facts, context, fact, context)
+        proof chaining.one_more_fact(facts, context, fact, context)
         leads.push(
           Lead { limit: Date { context: end, side, year }, order: found.size - 1 },
           comes_first,

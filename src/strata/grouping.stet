@@ -2,7 +2,7 @@
 import graph
 import ./chains { Trail, are_one, is_equating }
 import ./facts { Context, Fact, Facts, equation }
-import ./loops
+import ./proofs/chaining
 import ./rising { is_rising }
 import ./sequence { Sequence }
 
@@ -46,7 +46,7 @@ pub fn of(sequence: Sequence) -> List<List<Context>> {
 
     if placed.has(first) { continue }
     group = group_of(sequence, first)
-    proof loops.equality_is_an_equivalence(sequence.facts)
+    proof chaining.equality_is_an_equivalence(sequence.facts)
     prove every member in group { not placed.has(member) }
     prove group.has(first) and contexts.has(group[0])
     placed.extend(group)
@@ -62,7 +62,7 @@ fn group_of(sequence: Sequence, context: Context) -> List<Context> {
 
   members = equated_to(sequence.facts, context)
   group = members.keys().sorted()
-  proof loops.equality_is_an_equivalence(sequence.facts)
+  proof chaining.equality_is_an_equivalence(sequence.facts)
   prove every other: Context { group.has(other) == are_one(sequence.facts, context, other) }
   prove every member in group { sequence.contexts.has(member) }
   group
@@ -126,12 +126,17 @@ proof fn found_is_equated(facts: Facts, found: [Context], origin: Context, at: I
   claim are_one(facts, origin, found[at])
   decreases at
 
-  loops.chain_is_evidence(facts, [], origin, origin)
+  chaining.chain_is_evidence(facts, [], origin, origin)
   prove every before in 0..at {
     if facts.has(equation(found[before], found[at])) { are_one(facts, origin, found[at]) }
   } by {
     found_is_equated(facts, found, origin, before)
-    loops.chain_is_evidence(facts, [equation(found[before], found[at])], found[before], found[at])
-    loops.equations_join(facts, origin, found[before], found[at])
+    chaining.chain_is_evidence(
+      facts,
+      [equation(found[before], found[at])],
+      found[before],
+      found[at],
+    )
+    chaining.equations_join(facts, origin, found[before], found[at])
   }
 }

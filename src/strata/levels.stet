@@ -3,7 +3,7 @@
 // needs no search, and any other only moves the contexts that are in its way.
 import ./chains { leads_to }
 import ./facts { Context, Direction, Fact, Facts }
-import ./loops
+import ./proofs/chaining
 import ./renumbering { are_facts_renumbered }
 import ./rising { is_rising }
 
@@ -63,8 +63,8 @@ pub fn Levels.make_room(edit self, facts: Facts, added: Fact) -> Bool {
 
   distance = -@slack(added)
   if distance <= 0 { return true }
-  proof loops.chain_is_evidence(facts, [], added.to, added.to)
-  proof loops.chain_is_evidence(facts, [], added.from, added.from)
+  proof chaining.chain_is_evidence(facts, [], added.to, added.to)
+  proof chaining.chain_is_evidence(facts, [], added.from, added.from)
   var up = Push.new(added, :up, distance), down = Push.new(added, :down, distance)
   loop {
     invariant up.added == added and down.added == added
@@ -178,7 +178,7 @@ fn Push.step(edit self, levels: Levels, facts: Facts) {
     end = fact.end(@direction)
     distance = next.distance - levels.slack(fact)
     if distance > @distance(end) {
-      proof loops.one_more_fact(facts, @added.to, fact, @added.from)
+      proof chaining.one_more_fact(facts, @added.to, fact, @added.from)
       @plan(end, distance)
     }
   }

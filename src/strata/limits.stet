@@ -9,7 +9,7 @@ import ./chains { Trail }
 import ./dates { Date, Side, Year, max_year }
 import ./dating { bears_on, carries, is_bound }
 import ./facts { Context, Fact, Facts }
-import ./loops
+import ./proofs/chaining
 import ./renumbering { are_dates_renumbered, are_facts_renumbered }
 
 // Renewing waits for this much searching for each limit and date, so that it costs less than that
@@ -181,7 +181,7 @@ fn Limits.tighten(edit self, facts: Facts, date: Date) -> ignorable Int {
   Date { context, side, year } = date
   if @cover(context, side, year) { return 0 }
   direction = side.away_from_dates()
-  proof loops.chain_is_evidence(facts, [], context, context)
+  proof chaining.chain_is_evidence(facts, [], context, context)
   @years[(context, side)] = year
   var pending: List<Context> = [context], reach = 0
   while pending.pop() is some(next) {
@@ -218,7 +218,7 @@ fn Limits.tighten(edit self, facts: Facts, date: Date) -> ignorable Int {
 
       end = fact.end(direction)
       if @cover(end, side, year) { continue }
-      proof loops.one_more_fact(facts, context, fact, context)
+      proof chaining.one_more_fact(facts, context, fact, context)
       @years[(end, side)] = year
       pending.push(end)
     }

@@ -12,7 +12,7 @@ import ./links {
   essential_links, from_lists, has_link, is_above_its_links, is_below, is_essential, is_implied,
   leads_forward, rows_of,
 }
-import ./loops
+import ./proofs/chaining
 import ./rising { is_rising }
 import ./sequence { Sequence }
 

@@ -8,7 +8,6 @@ import ./chains {
   are_one, has_detour, has_equations_both_ways, has_no_loop, is_shortest_chain, is_shortest_detour,
   is_shortest_ordering, leads_to, precedes,
 }
-import ./clashes
 import ./dates { Bound, Date, Side, renumber_dates }
 import ./dating {
   are_clashing_bounds, has_no_clash, is_bound, is_evidence, rule_out_date, rule_out_fact,
@@ -18,7 +17,10 @@ import ./facts { Context, Fact, Facts, equation, observation }
 import ./finds { Finds }
 import ./levels { Levels, heights_survive_renumbering }
 import ./limits { Limits, limits_cover_bounds, limits_survive_renumbering }
-import ./loops
+import ./proofs/chaining
+import ./proofs/clashes
+import ./proofs/heights
+import ./proofs/renumbered
 import ./renumbering { are_dates_renumbered, are_facts_renumbered }
 import ./search { find_chain }
 
@@ -143,7 +145,7 @@ pub fn Sequence.observe(edit self, earlier: Context, later: Context) fails Refus
     fail :contradicts(blocking_chain(@facts, later, earlier))
   }
 
-  proof loops.later_is_higher(@levels, @facts)
+  proof heights.later_is_higher(@levels, @facts)
   @contexts.extend([earlier, later])
   @limits.add_fact(@facts, @dates, observation(earlier, later))
   @facts.add(observation(earlier, later))
@@ -154,7 +156,7 @@ pub fn Sequence.observe(edit self, earlier: Context, later: Context) fails Refus
     observation(earlier, later),
   )
   @levels.spread_if_crowded()
-  proof loops.later_is_higher(@levels, @facts)
+  proof heights.later_is_higher(@levels, @facts)
 }
 
 // Declares two contexts to be parts of one deposit. Each keeps its own observations.
@@ -185,17 +187,17 @@ pub fn Sequence.equate(edit self, a: Context, b: Context) fails Refusal {
   (lower, higher) = if @levels.height(a) < @levels.height(b) { (a, b) } else { (b, a) }
   clash = @clashing_bounds(a, b) else @clashing_bounds(b, a)
   if clash is some((from, by)) and not @is_earlier(lower, higher) {
-    proof loops.later_is_higher(@levels, @facts)
+    proof heights.later_is_higher(@levels, @facts)
     fail :contradicts_bounds(from, by)
   }
 
   if not @levels.make_room(@facts, equation(higher, lower)) {
     chain = blocking_chain(@facts, lower, higher)
-    proof loops.chains_rise(@levels, @facts, chain, lower, higher)
+    proof heights.chains_rise(@levels, @facts, chain, lower, higher)
     fail :contradicts(chain)
   }
 
-  proof loops.later_is_higher(@levels, @facts)
+  proof heights.later_is_higher(@levels, @facts)
   @contexts.extend([a, b])
   @limits.add_fact(@facts, @dates, equation(a, b))
   @facts.add(equation(a, b))
@@ -203,7 +205,7 @@ pub fn Sequence.equate(edit self, a: Context, b: Context) fails Refusal {
   @facts.add(equation(b, a))
   proof clashes.only_harmful_facts_are_ruled_out(old @facts, @facts, @dates, equation(a, b))
   @levels.spread_if_crowded()
-  proof loops.later_is_higher(@levels, @facts)
+  proof heights.later_is_higher(@levels, @facts)
 }
 
 // Takes back one observation or equation. Whatever follows from the other facts stays.
@@ -222,7 +224,7 @@ pub fn Sequence.withdraw(edit self, withdrawn: Fact) fails Refusal {
   @facts.remove(withdrawn)
   if withdrawn.relation == :same_as { @facts.remove(equation(withdrawn.to, withdrawn.from)) }
   proof clashes.withdrawing_makes_no_clash(old @facts, @facts, @dates)
-  proof loops.later_is_higher(@levels, @facts)
+  proof heights.later_is_higher(@levels, @facts)
 }
 
 // Makes two equated contexts distinct again, by withdrawing their equation. If other equations
@@ -246,7 +248,7 @@ pub fn Sequence.separate(edit self, a: Context, b: Context) fails Refusal {
 
   if find_chain(@facts, :equations_except(a, b), a, b) is some(chain) { fail :still_equated(chain) }
 
-  proof loops.chain_is_evidence(@facts, [equation(a, b)], a, b)
+  proof chaining.chain_is_evidence(@facts, [equation(a, b)], a, b)
   @withdraw(equation(a, b))
 }
 
@@ -371,8 +373,8 @@ pub fn Sequence.renumber(edit self, old_number: Context, new_number: Context) fa
   proof limits_survive_renumbering(
     ready.limits, @limits, ready.facts, @facts, ready.dates, @dates, old_number, new_number,
   )
-  proof loops.later_is_higher(@levels, @facts)
-  proof loops.renumbering_keeps_equations_both_ways(old @facts, @facts, old_number, new_number)
+  proof heights.later_is_higher(@levels, @facts)
+  proof renumbered.renumbering_keeps_equations_both_ways(old @facts, @facts, old_number, new_number)
   proof clashes.only_harmful_renumberings_are_ruled_out(
     old @facts,
     @facts,
@@ -421,8 +423,8 @@ pub fn Sequence.why_earlier(self, earlier: Context, later: Context) -> List<Fact
 
   chain = try find_chain(@facts, :everything, earlier, later)
   if chain.all(fact => fact.relation == :same_as) {
-    proof loops.chains_rise(@levels, @facts, chain, earlier, later)
-    proof loops.later_is_higher(@levels, @facts)
+    proof heights.chains_rise(@levels, @facts, chain, earlier, later)
+    proof heights.later_is_higher(@levels, @facts)
     return none
   }
 

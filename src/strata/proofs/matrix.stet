@@ -55,7 +55,7 @@ proof fn links_are_real(
 
   facts = sequence.facts
   (first, last) = (groups[earlier][0], groups[later][0])
-  loops.equality_is_an_equivalence(facts)
+  chaining.equality_is_an_equivalence(facts)
   prove every fact: Fact {
     if facts.has(fact)
         and fact.relation == :before
@@ -65,9 +65,9 @@ proof fn links_are_real(
     }
   } by {
     prove are_one(facts, first, fact.from) and are_one(facts, fact.to, last)
-    loops.chain_is_evidence(facts, [fact], fact.from, fact.to)
-    loops.order_is_transitive(facts, first, fact.from, fact.to)
-    loops.order_is_transitive(facts, first, fact.to, last)
+    chaining.chain_is_evidence(facts, [fact], fact.from, fact.to)
+    chaining.order_is_transitive(facts, first, fact.from, fact.to)
+    chaining.order_is_transitive(facts, first, fact.to, last)
   }
 }
 
@@ -90,8 +90,8 @@ proof fn fact_is_in_graph(
   claim 0 <= next < groups.size and groups[next].has(fact.to)
   claim if fact.relation == :before { has_link(links, next, node) } else { next == node }
 
-  loops.chain_is_evidence(sequence.facts, [fact], fact.from, fact.to)
-  loops.equations_join(sequence.facts, groups[node][0], fact.from, fact.to)
+  chaining.chain_is_evidence(sequence.facts, [fact], fact.from, fact.to)
+  chaining.equations_join(sequence.facts, groups[node][0], fact.from, fact.to)
 }
 
 proof fn chains_climb_rows(
@@ -208,7 +208,12 @@ proof fn paths_are_real(
   } by {
     links_are_real(sequence, groups, links, later, next)
     if next != earlier { paths_are_real(sequence, groups, links, next, earlier) }
-    loops.order_is_transitive(sequence.facts, groups[earlier][0], groups[next][0], groups[later][0])
+    chaining.order_is_transitive(
+      sequence.facts,
+      groups[earlier][0],
+      groups[next][0],
+      groups[later][0],
+    )
   }
 }
 

@@ -24,12 +24,12 @@ proof fn names_stand_for_members(
   claim precedes(facts, member, other) == precedes(facts, name, other)
   claim precedes(facts, other, member) == precedes(facts, other, name)
 
-  loops.equality_is_an_equivalence(facts)
+  chaining.equality_is_an_equivalence(facts)
   prove are_one(facts, name, member) and are_one(facts, member, name)
-  loops.order_is_transitive(facts, name, member, other)
-  loops.order_is_transitive(facts, member, name, other)
-  loops.order_is_transitive(facts, other, name, member)
-  loops.order_is_transitive(facts, other, member, name)
+  chaining.order_is_transitive(facts, name, member, other)
+  chaining.order_is_transitive(facts, member, name, other)
+  chaining.order_is_transitive(facts, other, name, member)
+  chaining.order_is_transitive(facts, other, member, name)
 }
 
 proof fn followed_links_join(deposits: [Deposit], a: Int, b: Int, c: Int) {
@@ -57,7 +57,7 @@ proof fn no_order_is_made_up(sequence: Sequence, deposits: [Deposit], later: Int
     }
   } by {
     no_order_is_made_up(sequence, deposits, next, earlier)
-    loops.order_is_transitive(sequence.facts, first, deposits[next].name(), last)
+    chaining.order_is_transitive(sequence.facts, first, deposits[next].name(), last)
   }
 }
 
@@ -115,13 +115,13 @@ proof fn members_share_bounds(sequence: Sequence, deposit: Deposit) {
   claim has_right_bounds(sequence, deposit)
 
   (facts, name) = (sequence.facts, deposit.name())
-  loops.equality_is_an_equivalence(facts)
+  chaining.equality_is_an_equivalence(facts)
   prove every member: Context, date: Date {
     if deposit.contexts.has(member) { bears_on(facts, date, member) == bears_on(facts, date, name) }
   } by {
-    loops.order_is_transitive(facts, name, member, date.context)
-    loops.order_is_transitive(facts, member, name, date.context)
-    loops.order_is_transitive(facts, date.context, name, member)
-    loops.order_is_transitive(facts, date.context, member, name)
+    chaining.order_is_transitive(facts, name, member, date.context)
+    chaining.order_is_transitive(facts, member, name, date.context)
+    chaining.order_is_transitive(facts, date.context, name, member)
+    chaining.order_is_transitive(facts, date.context, member, name)
   }
 }

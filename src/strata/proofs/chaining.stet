@@ -1,12 +1,9 @@
-// Proofs about chains, and that facts which agree with some heights have no loop. There's no code
-// here.
-import ./chains {
-  Trail, are_one, has_equations_both_ways, has_no_loop, is_chain, is_equating, is_ordering,
-  leads_to, precedes,
+// Proofs that chains can be joined, so that order is transitive and being equated is an
+// equivalence. There's no code here.
+import ../chains {
+  Trail, are_one, has_equations_both_ways, is_chain, is_equating, is_ordering, leads_to, precedes,
 }
-import ./facts { Context, Fact, Facts, equation }
-import ./levels { Levels }
-import ./renumbering { are_facts_renumbered, fact_after, number_after }
+import ../facts { Context, Fact, Facts, equation }
 
 pub proof fn chain_is_evidence(facts: Facts, chain: [Fact], from: Context, to: Context) {
   claim if is_chain(facts, chain, from, to) { leads_to(facts, from, to) }
@@ -101,83 +98,4 @@ pub proof fn equality_is_an_equivalence(facts: Facts) {
   } by {
     equations_are_symmetric(facts, trail.facts, a, b)
   }
-}
-
-pub proof fn chains_rise(levels: Levels, facts: Facts, chain: [Fact], from: Context, to: Context) {
-  require levels.agree_with(facts), is_chain(facts, chain, from, to)
-  claim levels.height(from) <= levels.height(to)
-  claim if is_ordering(facts, chain, from, to) { levels.height(from) < levels.height(to) }
-  claim if is_equating(facts, chain, from, to) and has_equations_both_ways(facts) {
-    levels.height(from) == levels.height(to)
-  }
-
-  decreases chain.size
-
-  if chain.size > 0 {
-    next = chain[0].to
-    chains_rise(levels, facts, chain[1..], next, to)
-  }
-}
-
-pub proof fn later_is_higher(levels: Levels, facts: Facts) {
-  require levels.agree_with(facts)
-  claim every a: Context, b: Context {
-    if leads_to(facts, a, b) { levels.height(a) <= levels.height(b) }
-  }
-
-  claim every a: Context, b: Context {
-    if precedes(facts, a, b) { levels.height(a) < levels.height(b) }
-  }
-
-  claim has_no_loop(facts)
-
-  prove every a: Context, b: Context, trail: Trail {
-    if is_chain(facts, trail.facts, a, b) {
-      levels.height(a) <= levels.height(b)
-        and if is_ordering(facts, trail.facts, a, b) { levels.height(a) < levels.height(b) }
-    }
-  } by {
-    chains_rise(levels, facts, trail.facts, a, b)
-  }
-}
-
-// A renumbering loses no order, so one that joined two contexts that are in order would make a
-// loop.
-pub proof fn renumbering_keeps_order(before: Facts, after: Facts, a: Context, b: Context) {
-  require are_facts_renumbered(before, after, a, b)
-  claim every from: Context, to: Context {
-    if leads_to(before, from, to) {
-      leads_to(after, number_after(from, a, b), number_after(to, a, b))
-    }
-  }
-
-  claim every from: Context, to: Context {
-    if precedes(before, from, to) {
-      precedes(after, number_after(from, a, b), number_after(to, a, b))
-    }
-  }
-
-  claim if precedes(before, a, b) or precedes(before, b, a) { not has_no_loop(after) }
-
-  prove every from: Context, to: Context, trail: Trail {
-    if is_chain(before, trail.facts, from, to) {
-      leads_to(after, number_after(from, a, b), number_after(to, a, b))
-        and if is_ordering(before, trail.facts, from, to) {
-          precedes(after, number_after(from, a, b), number_after(to, a, b))
-        }
-    }
-  } by {
-    chain = trail.facts.map(fact => fact_after(fact, a, b))
-    chain_is_evidence(after, chain, number_after(from, a, b), number_after(to, a, b))
-  }
-}
-
-pub proof fn renumbering_keeps_equations_both_ways(
-  before: Facts,
-  after: Facts,
-  a: Context,
-  b: Context,
-) {
-  require has_equations_both_ways(before), are_facts_renumbered(before, after, a, b)
-  claim has_equations_both_ways(after)
 }

@@ -1,14 +1,15 @@
 // Proofs about which changes put a from bound above a by bound. There's no code here.
-import ./chains { Trail, are_one, has_equations_both_ways, is_chain, leads_to, precedes }
-import ./dates { Date, Year }
-import ./dating {
+import ../chains { Trail, are_one, has_equations_both_ways, is_chain, leads_to, precedes }
+import ../dates { Date, Year }
+import ../dating {
   bears_on, clash, has_no_clash, is_bound, rule_out_date, rule_out_fact, rule_out_order,
 }
-import ./facts { Context, Fact, Facts, equation }
-import ./loops
-import ./renumbering {
+import ../facts { Context, Fact, Facts, equation }
+import ../renumbering {
   are_dates_renumbered, are_facts_renumbered, date_after, fact_after, number_after,
 }
+import ./chaining
+import ./renumbered
 
 // What has_no_clash means for the bounds that a user sees.
 pub proof fn a_clash_is_crossed_bounds(
@@ -45,7 +46,7 @@ pub proof fn only_harmful_facts_are_ruled_out(
     prove every date: Date {
       if leads_to(after, date.context, a) { leads_to(after, date.context, b) }
     } by {
-      loops.one_more_fact(after, date.context, added, b)
+      chaining.one_more_fact(after, date.context, added, b)
     }
   }
 
@@ -55,7 +56,7 @@ pub proof fn only_harmful_facts_are_ruled_out(
     prove every date: Date {
       if leads_to(after, date.context, b) { leads_to(after, date.context, a) }
     } by {
-      loops.one_more_fact(after, date.context, equation(b, a), a)
+      chaining.one_more_fact(after, date.context, equation(b, a), a)
     }
   }
 
@@ -74,8 +75,8 @@ pub proof fn only_harmful_facts_are_ruled_out(
       rule_out_fact(before, dates, added)
     }
   } by {
-    loops.order_is_transitive(after, from.context, context, by.context)
-    loops.chain_is_evidence(before, [], by.context, by.context)
+    chaining.order_is_transitive(after, from.context, context, by.context)
+    chaining.chain_is_evidence(before, [], by.context, by.context)
   }
 }
 
@@ -90,7 +91,7 @@ pub proof fn only_harmful_dates_are_ruled_out(
   require every date: Date { after.has(date) == (before.has(date) or date == added) }
   claim rule_out_date(facts, before, added) == not has_no_clash(facts, after)
 
-  loops.chain_is_evidence(facts, [], added.context, added.context)
+  chaining.chain_is_evidence(facts, [], added.context, added.context)
 
   prove every context: Context, from: Date, by: Date {
     if after.has(from)
@@ -101,7 +102,7 @@ pub proof fn only_harmful_dates_are_ruled_out(
       rule_out_date(facts, before, added)
     }
   } by {
-    loops.order_is_transitive(facts, from.context, context, by.context)
+    chaining.order_is_transitive(facts, from.context, context, by.context)
   }
 }
 
@@ -122,7 +123,7 @@ pub proof fn only_harmful_renumberings_are_ruled_out(
   prove if rule_out_fact(before, dates_before, equation(a, b)) {
     rule_out_order(after, dates_after, b, b)
   } by {
-    loops.renumbering_keeps_order(before, after, a, b)
+    renumbered.renumbering_keeps_order(before, after, a, b)
     prove every date: Date {
       if dates_before.has(date) and (bears_on(before, date, a) or bears_on(before, date, b)) {
         dates_after.has(date_after(date, a, b)) and bears_on(after, date_after(date, a, b), b)
@@ -147,13 +148,13 @@ pub proof fn only_harmful_renumberings_are_ruled_out(
       rule_out_fact(before, dates_before, equation(a, b))
     }
   } by {
-    loops.order_is_transitive(
+    chaining.order_is_transitive(
       after,
       number_after(from.context, a, b),
       context,
       number_after(by.context, a, b),
     )
-    loops.chain_is_evidence(before, [], by.context, by.context)
+    chaining.chain_is_evidence(before, [], by.context, by.context)
   }
 }
 
@@ -178,14 +179,14 @@ pub proof fn clashing_contexts_are_apart(
     rule_out_order(facts, dates, earlier, later)
   claim if leads_to(facts, later, earlier) { precedes(facts, later, earlier) }
 
-  loops.equality_is_an_equivalence(facts)
+  chaining.equality_is_an_equivalence(facts)
   prove not leads_to(facts, earlier, later) by {
     prove every date: Date {
       if leads_to(facts, earlier, later) and leads_to(facts, date.context, earlier) {
         leads_to(facts, date.context, later)
       }
     } by {
-      loops.order_is_transitive(facts, date.context, earlier, later)
+      chaining.order_is_transitive(facts, date.context, earlier, later)
     }
   }
 }
@@ -221,14 +222,14 @@ proof fn new_chains_use_the_record(
   claim leads_with(before, added, from, to)
   decreases chain.size
 
-  loops.chain_is_evidence(before, [], from, from)
+  chaining.chain_is_evidence(before, [], from, from)
   if chain.size == 0 { return }
   first = chain[0]
   new_chains_use_the_record(before, after, added, chain[1..], first.to, to)
   if before.has(first) {
-    loops.one_more_fact(before, from, first, to)
-    loops.one_more_fact(before, from, first, added.from)
-    loops.one_more_fact(before, from, first, added.to)
+    chaining.one_more_fact(before, from, first, to)
+    chaining.one_more_fact(before, from, first, added.from)
+    chaining.one_more_fact(before, from, first, added.to)
   }
 }
 
@@ -246,8 +247,8 @@ proof fn renumbered_chains_use_the_equation(
   claim leads_with(before, equation(a, b), from, to)
   decreases chain.size
 
-  loops.chain_is_evidence(before, [], from, from)
-  loops.chain_is_evidence(before, [], to, to)
+  chaining.chain_is_evidence(before, [], from, from)
+  chaining.chain_is_evidence(before, [], to, to)
   if chain.size == 0 { return }
   prove every first: Fact {
     if before.has(first) and fact_after(first, a, b) == chain[0] {
@@ -255,8 +256,8 @@ proof fn renumbered_chains_use_the_equation(
     }
   } by {
     renumbered_chains_use_the_equation(before, after, a, b, chain[1..], first.to, to)
-    loops.one_more_fact(before, from, first, to)
-    loops.one_more_fact(before, from, first, a)
-    loops.one_more_fact(before, from, first, b)
+    chaining.one_more_fact(before, from, first, to)
+    chaining.one_more_fact(before, from, first, a)
+    chaining.one_more_fact(before, from, first, b)
   }
 }
