@@ -37,6 +37,9 @@ pub fn Levels.slack(self, fact: Fact) -> Int {
   @height(fact.to) - @height(fact.from) - if fact.relation == :before { 1 } else { 0 }
 }
 
+// The same for claims. `slack` could overflow, so a proof can't take it to have a value for every
+// fact, whereas a spec function's arithmetic is exact. It also keeps a mistake in `slack` out of
+// the claims that check it.
 pub spec fn exact_slack(levels: Levels, fact: Fact) -> Int {
   levels.height(fact.to) - levels.height(fact.from) - if fact.relation == :before { 1 } else { 0 }
 }

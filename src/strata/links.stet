@@ -8,6 +8,8 @@ pub spec fn has_link(links: Graph, later: Int, earlier: Int) -> Bool {
   }
 }
 
+// This is here for its second claim. `Graph.of_lists` only claims how many nodes there are, and the
+// proof of `matrix.links_down` needs to be told the links.
 pub fn from_lists(lists: [List<Int>]) -> Graph {
   claim result.node_count == lists.size
   claim every later in 0..lists.size {
