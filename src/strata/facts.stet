@@ -70,19 +70,9 @@ pub fn Facts.new() -> Facts {
 
 pub fn Facts.has(self, fact: Fact) -> Bool { is_listed(@index, fact.from, :up, fact) }
 
-// The facts that lead one step up or down from a context.
-pub fn Facts.leaving(self, context: Context, direction: Direction) -> List<Fact> {
-  claim every fact: Fact {
-    result.has(fact) == (@has(fact) and fact.start(direction) == context)
-  }
-
-  facts = @index.get((context, direction)) else return []
-  facts.keys()
-}
-
 const no_facts = Set<Fact>()
 
-// The same facts, lent to a search that has no time to list them.
+// The facts that lead one step up or down from a context. Every search reads them by this.
 pub fn Facts.lend_leaving(self, context: Context, direction: Direction) -> read Set<Fact> {
   claim every fact: Fact {
     result.has(fact) == (@has(fact) and fact.start(direction) == context)
@@ -91,9 +81,13 @@ pub fn Facts.lend_leaving(self, context: Context, direction: Direction) -> read 
   @index.get((context, direction)) else no_facts
 }
 
-// The size of `leaving`, without the cost of listing it.
-pub fn Facts.count_leaving(self, context: Context, direction: Direction) -> Size {
-  @index.get((context, direction))?.size else 0
+// A copy of those as a list, for a caller that keeps them or changes the facts as it goes.
+pub fn Facts.leaving(self, context: Context, direction: Direction) -> List<Fact> {
+  claim every fact: Fact {
+    result.has(fact) == (@has(fact) and fact.start(direction) == context)
+  }
+
+  @lend_leaving(context, direction).keys()
 }
 
 pub fn Facts.add(edit self, fact: Fact) {

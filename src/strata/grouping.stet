@@ -89,7 +89,8 @@ fn equated_to(facts: Facts, context: Context) -> Set<Context> {
 fn equated_directly(facts: Facts, context: Context) -> List<Context> {
   claim every other: Context { result.has(other) == facts.has(equation(context, other)) }
 
-  facts.leaving(context, :up).filter(fact => fact.relation == :same_as).map(fact => fact.to)
+  leaving = facts.lend_leaving(context, :up)
+  leaving.filter_map(fact => if fact.relation == :same_as { fact.to } else { none })
 }
 
 spec fn has_all_neighbors(facts: Facts, members: Set<Context>) -> Bool {

@@ -162,7 +162,7 @@ fn Push.is_blocked(self) -> Bool { @distances.has(@added.start(@direction)) }
 // Looks ahead, so that a floor that seals thousands of contexts is only visited if it has to be.
 fn Push.work_after_step(self, facts: Facts) -> Int {
   next = @pending.peek() else panic("a finished push takes no step")
-  @work + 1 + facts.count_leaving(next.context, @direction)
+  @work + 1 + facts.lend_leaving(next.context, @direction).size
 }
 
 fn Push.step(edit self, levels: Levels, facts: Facts) {
@@ -172,11 +172,11 @@ fn Push.step(edit self, levels: Levels, facts: Facts) {
   @work = @work_after_step(facts)
   next = @pending.pop(moves_further) else panic("a finished push takes no step")
   if next.distance != @distance(next.context) { return }  // A longer move replaced this one.
-  leaving = facts.leaving(next.context, @direction)
-  for at, fact in leaving {
+  leaving = facts.lend_leaving(next.context, @direction)
+  for fact in leaving {
     invariant @is_needed(levels, facts) and @is_passed_on(levels, facts, next.context)
     invariant @distance(next.context) == next.distance
-    invariant every done in leaving[..at] { @keeps(levels, done) }
+    invariant every done in leaving { _rest.has(done) or @keeps(levels, done) }
 
     end = fact.end(@direction)
     distance = next.distance - levels.slack(fact)

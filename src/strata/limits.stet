@@ -197,8 +197,8 @@ fn Limits.tighten(edit self, facts: Facts, date: Date) -> ignorable Int {
     }
 
     reach += 1
-    leaving = facts.leaving(next, direction)
-    for at, fact in leaving {
+    leaving = facts.lend_leaving(next, direction)
+    for fact in leaving {
       invariant @differ_by(old self, facts, date)
         and @year(context, side) == year
         and @year(next, side) == year
@@ -214,7 +214,7 @@ fn Limits.tighten(edit self, facts: Facts, date: Date) -> ignorable Int {
         }
       }
 
-      invariant every done in leaving[..at] { @cover(done.end(direction), side, year) }
+      invariant every done in leaving { _rest.has(done) or @cover(done.end(direction), side, year) }
 
       end = fact.end(direction)
       if @cover(end, side, year) { continue }

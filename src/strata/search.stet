@@ -216,7 +216,7 @@ fn Search.is_over(self) -> Bool { @visited == @reached_by.size }
 
 // Looks ahead, so that a floor that seals thousands of contexts is only visited if it has to be.
 fn Search.work_after_step(self, facts: Facts) -> Int {
-  @work + 1 + facts.count_leaving(@reached_by.key_at(@visited), @direction)
+  @work + 1 + facts.lend_leaving(@reached_by.key_at(@visited), @direction).size
 }
 
 // It's inline because it has several callers, and a call for each step slows find_chain down.
