@@ -1,39 +1,23 @@
 // Finds a context's bound, and the evidence for it, from the records that stand.
-import ./chains { Trail }
-import ./dates { Bound, Date, Side, Year }
-import ./dating { bears_on, carries, is_bound, is_evidence, is_nearest }
-import ./facts { Context, Fact, Facts }
-import ./finds { Finds }
-import ./limits { Limits, chains_pass_limits_on, limits_cover_bounds }
-import ./proofs/chaining
-import ./search { Scope, find_nearest, is_way }
+part of sequence
 
 // Adds what its searches cost to `work`.
-pub fn find_bound(
-  facts: Facts,
-  dates: Set<Date>,
-  finds: Finds,
-  limits: Limits,
-  context: Context,
-  side: Side,
-  edit work: Int,
-) -> Bound? {
-  proved require finds.are_just(dates) and limits.hold_for(facts, dates)
-  claim if result is some(bound) { is_evidence(facts, dates, context, side, bound) }
-  claim if result is none { is_bound(facts, dates, context, side, none) }
+fn Sequence.find_bound(self, context: Context, side: Side, edit work: Int) -> Bound? {
+  claim if result is some(bound) { is_evidence(@facts, @dates, context, side, bound) }
+  claim if result is none { is_bound(@facts, @dates, context, side, none) }
 
-  proof limits_cover_bounds(limits, facts, dates)
+  proof limits_cover_bounds(@limits, @facts, @dates)
 
   // No date is tighter than the limit, so the search can stop at the first one that meets it.
-  limit = try limits.year(context, side)
-  if finds.has_year(side, limit)
-      and nearest_date(facts, dates, limits, context, side, limit, edit work) is some(bound) {
+  limit = try @limits.year(context, side)
+  if @date_index.has_year(side, limit)
+      and @nearest_date(context, side, limit, edit work) is some(bound) {
     return bound
   }
 
   // The limit came from a record that has been withdrawn, or has run ahead of the dates.
-  year = try tightest_year(facts, dates, finds, limits, context, side, edit work)
-  nearest_date(facts, dates, limits, context, side, year, edit work)
+  year = try @tightest_year(context, side, edit work)
+  @nearest_date(context, side, year, edit work)
 }
 
 // A context that's waiting to be searched, with its limit and how many were found before it.
@@ -49,57 +33,48 @@ fn comes_first(a: Lead, b: Lead) -> Bool {
 
 // Follows the tightest limits first, and drops those that can't beat the best date so far. So it
 // only goes as far as the limits are too tight.
-fn tightest_year(
-  facts: Facts,
-  dates: Set<Date>,
-  finds: Finds,
-  limits: Limits,
-  context: Context,
-  side: Side,
-  edit work: Int,
-) -> Year? {
-  proved require finds.are_just(dates) and limits.hold_for(facts, dates)
-  claim is_bound(facts, dates, context, side, result)
+fn Sequence.tightest_year(self, context: Context, side: Side, edit work: Int) -> Year? {
+  claim is_bound(@facts, @dates, context, side, result)
 
-  proof limits_cover_bounds(limits, facts, dates)
-  proof chaining.chain_is_evidence(facts, [], context, context)
+  proof limits_cover_bounds(@limits, @facts, @dates)
+  proof chaining.chain_is_evidence(@facts, [], context, context)
   direction = side.toward_dates()
   var best: Year? = none, found = Set.of([context]), leads = Heap<Lead>()
   leads.push(
-    Lead { limit: Date { context, side, year: try limits.year(context, side) }, order: 0 },
+    Lead { limit: Date { context, side, year: try @limits.year(context, side) }, order: 0 },
     comes_first,
   )
   while leads.pop(comes_first) is some(Lead { limit, .. }) {
     invariant found.has(context)
-    invariant if best is some(year) { is_given(facts, dates, Date { context, side, year }) }
-    invariant every lead in leads.items() { is_sound(facts, limits, context, side, lead) }
+    invariant if best is some(year) { is_given(@facts, @dates, Date { context, side, year }) }
+    invariant every lead in leads.items() { is_sound(@facts, @limits, context, side, lead) }
     invariant every other in found {
-      is_searched(facts, dates, side, best, found, other)
-        or is_beaten(limits, side, best, other)
+      is_searched(@facts, @dates, side, best, found, other)
+        or is_beaten(@limits, side, best, other)
         or any lead in leads.items() { lead.limit.context == other }
     }
 
     if side.covers(best, limit.year) { continue }
-    if finds.tightest(limit.context, side, edit work) is some(year)
+    if @date_index.tightest(limit.context, side, edit work) is some(year)
         and not side.covers(best, year) {
       best = year
     }
 
-    leaving = facts.lend_leaving(limit.context, direction)
+    leaving = @facts.lend_leaving(limit.context, direction)
     work += 1 + leaving.size
     for fact in leaving {
       invariant every done in leaving { _rest.has(done) or found.has(done.end(direction)) }
-      invariant every lead in leads.items() { is_sound(facts, limits, context, side, lead) }
+      invariant every lead in leads.items() { is_sound(@facts, @limits, context, side, lead) }
       invariant every other in found {
         other == limit.context
-          or is_searched(facts, dates, side, best, found, other)
-          or is_beaten(limits, side, best, other)
+          or is_searched(@facts, @dates, side, best, found, other)
+          or is_beaten(@limits, side, best, other)
           or any lead in leads.items() { lead.limit.context == other }
       }
 
       end = fact.end(direction)
-      if found.add(end) and limits.year(end, side) is some(year) {
-        proof chaining.one_more_fact(facts, context, fact, context)
+      if found.add(end) and @limits.year(end, side) is some(year) {
+        proof chaining.one_more_fact(@facts, context, fact, context)
         leads.push(
           Lead { limit: Date { context: end, side, year }, order: found.size - 1 },
           comes_first,
@@ -109,56 +84,49 @@ fn tightest_year(
   }
 
   prove every date: Date, trail: Trail {
-    if dates.has(date) and date.side == side and carries(facts, trail.facts, date, context) {
+    if @dates.has(date) and date.side == side and carries(@facts, trail.facts, date, context) {
       side.covers(best, date.year)
     }
   } by {
-    no_date_is_missed(facts, dates, limits, best, found, trail.facts, date, context)
+    no_date_is_missed(@facts, @dates, @limits, best, found, trail.facts, date, context)
   }
 
   best
 }
 
 // Of the dates that give a context this year, the one with the shortest chain.
-fn nearest_date(
-  facts: Facts,
-  dates: Set<Date>,
-  limits: Limits,
-  context: Context,
-  side: Side,
-  year: Year,
-  edit work: Int,
-) -> Bound? {
-  proved require limits.hold_for(facts, dates)
+fn Sequence.nearest_date(self, context: Context, side: Side, year: Year, edit work: Int) -> Bound? {
   claim if result is some(bound) {
-    bound.date.side == side and bound.date.year == year and is_nearest(facts, dates, context, bound)
+    bound.date.side == side
+      and bound.date.year == year
+      and is_nearest(@facts, @dates, context, bound)
   }
 
   claim if result is none {
-    every date in dates {
-      not (date.side == side and date.year == year and bears_on(facts, date, context))
+    every date in @dates {
+      not (date.side == side and date.year == year and bears_on(@facts, date, context))
     }
   }
 
-  scope = Scope.carrying(limits, side, year)
+  scope = Scope.carrying(@limits, side, year)
   prove every date: Date, trail: Trail {
-    if dates.has(date)
+    if @dates.has(date)
         and date.side == side
         and date.year == year
-        and carries(facts, trail.facts, date, context) {
-      is_way(facts, scope, side.toward_dates(), trail.facts, context, date.context)
+        and carries(@facts, trail.facts, date, context) {
+      is_way(@facts, scope, side.toward_dates(), trail.facts, context, date.context)
     }
   } by {
-    chains_pass_limits_on(limits, facts, trail.facts, date, context)
+    chains_pass_limits_on(@limits, @facts, trail.facts, date, context)
   }
 
   (dated, chain) = try find_nearest(
-    facts,
+    @facts,
     scope,
     context,
     side.toward_dates(),
     edit work,
-    other => dates.has(Date { context: other, side, year }),
+    other => @dates.has(Date { context: other, side, year }),
   )
 
   Bound { date: Date { context: dated, side, year }, chain }

@@ -1,7 +1,5 @@
 // The dates that finds give to contexts, and the bounds that follow from them.
 import ./facts { Context, Direction, Fact }
-import ./finds { Finds }
-import ./renumbering { are_dates_renumbered, date_after }
 
 pub const max_year = 9_999_999
 
@@ -54,45 +52,4 @@ pub fn Side.covers(self, bound: Year?, year: Year) -> Bool {
 // Whether the date leaves no year for a context whose bound on the other side is `opposite`.
 pub fn Date.rules_out(self, opposite: Year) -> Bool {
   @side.tightness(@year) > @side.tightness(opposite)
-}
-
-// Moves one context's dates to another. Dates that become the same are kept once.
-pub fn renumber_dates(
-  edit dates: Set<Date>,
-  edit finds: Finds,
-  old_number: Context,
-  new_number: Context,
-) {
-  proved require finds.are_just(dates)
-  claim finds.are_just(dates)
-  claim are_dates_renumbered(old dates, dates, old_number, new_number)
-
-  moved = finds.on(old_number)
-  for date in moved {
-    invariant finds.are_just(dates)
-    invariant every other: Date {
-      dates.has(other)
-        == ((old dates).has(other) and (other.context != old_number or _rest.has(other)))
-    }
-
-    dates.swap_remove(date)  // `remove_all` would go through all of the site's dates.
-    finds.remove(date)
-  }
-
-  for date in moved {
-    invariant finds.are_just(dates)
-    invariant every other: Date {
-      source = Date { ..other, context: old_number }
-      dates.has(other)
-        == (((old dates).has(other) and other.context != old_number)
-          or (other.context == new_number and moved.has(source) and not _rest.has(source)))
-    }
-
-    dates.add(Date { ..date, context: new_number })
-    finds.add(Date { ..date, context: new_number })
-  }
-
-  prove every date: Date {
-    if (old dates).has(date) { dates.has(date_after(date, old_number, new_number)) }
-  }
 }

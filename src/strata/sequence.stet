@@ -1,28 +1,29 @@
 // The order of an excavation's contexts. This is the library's main module.
 //
 // A Sequence stores what the excavators recorded. Every order is worked out from those facts
-// when it's asked for, so nothing that was inferred can outlive the facts behind it. Its finds,
-// levels and limits only make it quick to find a bound, or to see that a new record fits.
-import ./bounds { find_bound }
+// when it's asked for, so nothing that was inferred can outlive the facts behind it. Its date
+// index, levels and limits only make it quick to find a bound, or to see that a new record fits.
+part bounds
+
 import ./chains {
-  are_one, has_detour, has_equations_both_ways, has_no_loop, is_shortest_chain, is_shortest_detour,
-  is_shortest_ordering, leads_to, precedes,
+  Trail, are_one, has_detour, has_equations_both_ways, has_no_loop, is_shortest_chain,
+  is_shortest_detour, is_shortest_ordering, leads_to, precedes,
 }
-import ./dates { Bound, Date, Side, renumber_dates }
+import ./date_index { DateIndex }
+import ./dates { Bound, Date, Side, Year }
 import ./dating {
-  are_clashing_bounds, has_no_clash, is_bound, is_evidence, rule_out_date, rule_out_fact,
-  rule_out_order,
+  are_clashing_bounds, bears_on, carries, has_no_clash, is_bound, is_evidence, is_nearest,
+  rule_out_date, rule_out_fact, rule_out_order,
 }
 import ./facts { Context, Fact, Facts, equation, observation }
-import ./finds { Finds }
 import ./levels { Levels, heights_survive_renumbering }
-import ./limits { Limits, limits_cover_bounds, limits_survive_renumbering }
+import ./limits { Limits, chains_pass_limits_on, limits_cover_bounds, limits_survive_renumbering }
 import ./proofs/chaining
 import ./proofs/clashes
 import ./proofs/heights
 import ./proofs/renumbered
 import ./renumbering { are_dates_renumbered, are_facts_renumbered }
-import ./search { find_chain }
+import ./search { Scope, find_chain, find_nearest, is_way }
 
 // Why a change was refused. A refused change leaves the sequence as it was.
 pub type Refusal =
@@ -42,8 +43,8 @@ pub type Refusal =
 pub type Sequence {
   pub readonly contexts: Set<Context>,
   pub readonly facts: Facts,
-  pub readonly dates: Set<Date>,
-  finds: Finds,
+  pub readonly dates: Set<Date>,  // These are only changed through their index.
+  date_index: DateIndex,
   levels: Levels,
   limits: Limits,
 }
@@ -52,7 +53,7 @@ pub type Sequence {
   // No context's from bound is ever greater than its by bound.
   claim has_no_clash(@facts, @dates)
   claim has_equations_both_ways(@facts)
-  claim @finds.are_just(@dates)
+  claim @date_index.lists_just(@dates)
   claim @levels.agree_with(@facts)
   claim @limits.hold_for(@facts, @dates)
   claim every fact: Fact {
@@ -81,7 +82,7 @@ pub spec fn Sequence.is_unchanged_from(self, before: Sequence) -> Bool {
   identical(@contexts, before.contexts)
     and identical(@facts, before.facts)
     and identical(@dates, before.dates)
-    and identical(@finds, before.finds)
+    and identical(@date_index, before.date_index)
     and identical(@levels, before.levels)
 }
 
@@ -98,7 +99,7 @@ pub fn Sequence.new() -> Sequence {
     contexts: Set(),
     facts: Facts.new(),
     dates: Set(),
-    finds: Finds.new(),
+    date_index: DateIndex.new(),
     levels: Levels.new(),
     limits: Limits.new(),
   }
@@ -284,8 +285,7 @@ pub fn Sequence.add_date(edit self, date: Date) fails Refusal {
 
   @contexts.add(date.context)
   @limits.add_date(@facts, @dates, date)
-  @dates.add(date)
-  @finds.add(date)
+  @date_index.add(edit @dates, date)
   proof clashes.only_harmful_dates_are_ruled_out(@facts, old @dates, @dates, date)
 }
 
@@ -299,8 +299,7 @@ pub fn Sequence.withdraw_date(edit self, date: Date) fails Refusal {
   }
 
   if not @dates.has(date) { fail :not_recorded }
-  @dates.swap_remove(date)
-  @finds.remove(date)
+  @date_index.remove(edit @dates, date)
 }
 
 // Gives all of a context's records another number, which keeps any records that it has already. The
@@ -362,7 +361,7 @@ pub fn Sequence.renumber(edit self, old_number: Context, new_number: Context) fa
   spec ready = self
 
   @facts.renumber(old_number, new_number)
-  renumber_dates(edit @dates, edit @finds, old_number, new_number)
+  @date_index.renumber(edit @dates, old_number, new_number)
   @contexts.swap_remove(old_number)
   @levels.forget(old_number)
   @limits.forget(old_number)
@@ -395,7 +394,7 @@ pub fn Sequence.bound(self, context: Context, side: Side) -> Bound? {
   claim if result is none { is_bound(@facts, @dates, context, side, none) }
 
   var work = 0
-  find_bound(@facts, @dates, @finds, @limits, context, side, edit work)
+  @find_bound(context, side, edit work)
 }
 
 // Gives what `bound` does, and learns from the search, so that a run of questions stays quick.
@@ -405,7 +404,7 @@ pub fn Sequence.ask_bound(edit self, context: Context, side: Side) -> Bound? {
   claim @is_unchanged_from(old self)
 
   var work = 0
-  found = find_bound(@facts, @dates, @finds, @limits, context, side, edit work)
+  found = @find_bound(context, side, edit work)
   @limits.learn(@facts, @dates, context, side, found?.date.year, work)
   found
 }
