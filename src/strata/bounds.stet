@@ -21,14 +21,10 @@ fn Sequence.find_bound(self, context: Context, side: Side, edit work: Int) -> Bo
 }
 
 // A context that's waiting to be searched, with its limit and how many were found before it.
-data Lead { limit: Date, order: Size }
+data Lead { context: Context, side: Side, limit: Year, order: Size }
 
 fn comes_first(a: Lead, b: Lead) -> Bool {
-  if a.limit.year == b.limit.year {
-    a.order < b.order
-  } else {
-    a.limit.side.covers(a.limit.year, b.limit.year)
-  }
+  if a.limit == b.limit { a.order < b.order } else { a.side.covers(a.limit, b.limit) }
 }
 
 // Follows the tightest limits first, and drops those that can't beat the best date so far. So it
@@ -40,45 +36,39 @@ fn Sequence.tightest_year(self, context: Context, side: Side, edit work: Int) ->
   proof chaining.chain_is_evidence(@facts, [], context, context)
   direction = side.toward_dates()
   var best: Year? = none, found = Set.of([context]), leads = Heap<Lead>()
-  leads.push(
-    Lead { limit: Date { context, side, year: try @limits.year(context, side) }, order: 0 },
-    comes_first,
-  )
-  while leads.pop(comes_first) is some(Lead { limit, .. }) {
+  leads.push(Lead { context, side, limit: try @limits.year(context, side), order: 0 }, comes_first)
+  while leads.pop(comes_first) is some(next) {
     invariant found.has(context)
-    invariant if best is some(year) { is_given(@facts, @dates, Date { context, side, year }) }
+    invariant if best is some(year) { is_given(@facts, @dates, context, side, year) }
     invariant every lead in leads.items() { is_sound(@facts, @limits, context, side, lead) }
     invariant every other in found {
       is_searched(@facts, @dates, side, best, found, other)
         or is_beaten(@limits, side, best, other)
-        or any lead in leads.items() { lead.limit.context == other }
+        or any lead in leads.items() { lead.context == other }
     }
 
-    if side.covers(best, limit.year) { continue }
-    if @date_index.tightest(limit.context, side, edit work) is some(year)
+    if side.covers(best, next.limit) { continue }
+    if @date_index.tightest(next.context, side, edit work) is some(year)
         and not side.covers(best, year) {
       best = year
     }
 
-    leaving = @facts.lend_leaving(limit.context, direction)
+    leaving = @facts.lend_leaving(next.context, direction)
     work += 1 + leaving.size
     for fact in leaving {
       invariant every done in leaving { _rest.has(done) or found.has(done.end(direction)) }
       invariant every lead in leads.items() { is_sound(@facts, @limits, context, side, lead) }
       invariant every other in found {
-        other == limit.context
+        other == next.context
           or is_searched(@facts, @dates, side, best, found, other)
           or is_beaten(@limits, side, best, other)
-          or any lead in leads.items() { lead.limit.context == other }
+          or any lead in leads.items() { lead.context == other }
       }
 
       end = fact.end(direction)
-      if found.add(end) and @limits.year(end, side) is some(year) {
+      if found.add(end) and @limits.year(end, side) is some(limit) {
         proof chaining.one_more_fact(@facts, context, fact, context)
-        leads.push(
-          Lead { limit: Date { context: end, side, year }, order: found.size - 1 },
-          comes_first,
-        )
+        leads.push(Lead { context: end, side, limit, order: found.size - 1 }, comes_first)
       }
     }
   }
@@ -133,17 +123,17 @@ fn Sequence.nearest_date(self, context: Context, side: Side, year: Year, edit wo
 }
 
 // A date of this side and year stands, and bears on this context.
-spec fn is_given(facts: Facts, dates: Set<Date>, bound: Date) -> Bool {
+spec fn is_given(facts: Facts, dates: Set<Date>, context: Context, side: Side, year: Year) -> Bool {
   any date in dates {
-    date.side == bound.side and date.year == bound.year and bears_on(facts, date, bound.context)
+    date.side == side and date.year == year and bears_on(facts, date, context)
   }
 }
 
 // The lead has its context's limit, and a date there would bear on the origin.
 spec fn is_sound(facts: Facts, limits: Limits, origin: Context, side: Side, lead: Lead) -> Bool {
-  lead.limit.side == side
-    and limits.year(lead.limit.context, side) == lead.limit.year
-    and bears_on(facts, lead.limit, origin)
+  lead.side == side
+    and limits.year(lead.context, side) == lead.limit
+    and reaches(facts, lead.context, side, origin)
 }
 
 // The context's limit is no tighter than the best year.

@@ -6,9 +6,14 @@ import ./facts { Context, Fact, Facts }
 // A from date bears on its context, on those equated with it and on all that's later. A by date
 // bears on all that's earlier instead.
 pub spec fn bears_on(facts: Facts, date: Date, context: Context) -> Bool {
-  match date.side {
-    :from => leads_to(facts, date.context, context)
-    :by => leads_to(facts, context, date.context)
+  reaches(facts, date.context, date.side, context)
+}
+
+// Any date on this side of `source` would bear on the context.
+pub spec fn reaches(facts: Facts, source: Context, side: Side, context: Context) -> Bool {
+  match side {
+    :from => leads_to(facts, source, context)
+    :by => leads_to(facts, context, source)
   }
 }
 

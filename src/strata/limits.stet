@@ -7,7 +7,7 @@
 // tight, so once searches have become costly, the limits are renewed.
 import ./chains { Trail }
 import ./dates { Date, Side, Year, max_year }
-import ./dating { bears_on, carries, is_bound }
+import ./dating { bears_on, carries, is_bound, reaches }
 import ./facts { Context, Fact, Facts }
 import ./proofs/chaining
 import ./renumbering { are_dates_renumbered, are_facts_renumbered }
@@ -70,7 +70,7 @@ pub fn Limits.exact(facts: Facts, dates: Set<Date>) -> Limits {
       }
     }
 
-    limits.tighten(facts, date)
+    limits.tighten(facts, date.context, date.side, date.year)
   }
 
   proof limits_cover_bounds(limits, facts, dates)
@@ -117,11 +117,11 @@ pub fn Limits.add_date(edit self, facts: Facts, dates: Set<Date>, added: Date) {
 
   if not @allow_date(added) { @renew_after(work_before_renewing_crossed, facts, dates) }
   previous = @year(added.context, added.side)
-  reach = @tighten(facts, added)
+  reach = @tighten(facts, added.context, added.side, added.year)
   @date_work += reach
   is_costly = @date_work > work_before_running_ahead * (@years.size + dates.size)
   if is_costly and reach > 0 and previous is some(year) {
-    @tighten(facts, Date { ..added, year: @year_ahead(year, added.year, reach) })
+    @tighten(facts, added.context, added.side, @year_ahead(year, added.year, reach))
   }
 }
 
@@ -169,25 +169,31 @@ fn Limits.pass_on(edit self, facts: Facts, fact: Fact, side: Side) {
 
   direction = side.away_from_dates()
   year = @year(fact.start(direction), side) else return
-  @tighten(facts, Date { context: fact.end(direction), side, year })
+  @tighten(facts, fact.end(direction), side, year)
 }
 
-// Carries a date as far as it says anything new, and returns how many limits that set.
-fn Limits.tighten(edit self, facts: Facts, date: Date) -> ignorable Int {
+// Makes one limit as tight as this year, carries that as far as it says anything new, and returns
+// how many limits that set.
+fn Limits.tighten(
+  edit self,
+  facts: Facts,
+  context: Context,
+  side: Side,
+  year: Year,
+) -> ignorable Int {
   proved require @agree_with(facts)
-  claim @agree_with(facts) and @cover(date.context, date.side, date.year)
-  claim @differ_by(old self, facts, date)
+  claim @agree_with(facts) and @cover(context, side, year)
+  claim @differ_by(old self, facts, context, side, year)
 
-  Date { context, side, year } = date
   if @cover(context, side, year) { return 0 }
   direction = side.away_from_dates()
   proof chaining.chain_is_evidence(facts, [], context, context)
   @years[(context, side)] = year
   var pending: List<Context> = [context], reach = 0
   while pending.pop() is some(next) {
-    invariant @differ_by(old self, facts, date) and @year(context, side) == year
+    invariant @differ_by(old self, facts, context, side, year) and @year(context, side) == year
     invariant every waiting in pending {
-      @year(waiting, side) == year and bears_on(facts, date, waiting)
+      @year(waiting, side) == year and reaches(facts, context, side, waiting)
     }
 
     invariant every fact: Fact {
@@ -199,11 +205,11 @@ fn Limits.tighten(edit self, facts: Facts, date: Date) -> ignorable Int {
     reach += 1
     leaving = facts.lend_leaving(next, direction)
     for fact in leaving {
-      invariant @differ_by(old self, facts, date)
+      invariant @differ_by(old self, facts, context, side, year)
         and @year(context, side) == year
         and @year(next, side) == year
       invariant every waiting in pending {
-        @year(waiting, side) == year and bears_on(facts, date, waiting)
+        @year(waiting, side) == year and reaches(facts, context, side, waiting)
       }
 
       invariant every other: Fact {
@@ -227,14 +233,22 @@ fn Limits.tighten(edit self, facts: Facts, date: Date) -> ignorable Int {
   reach
 }
 
-// Any limit that has changed was looser than the date, which bears on it, and now has its year.
-spec fn Limits.differ_by(self, before: Limits, facts: Facts, date: Date) -> Bool {
+// Any limit that has changed is reached from the source. It was looser than this year, and now has
+// it.
+spec fn Limits.differ_by(
+  self,
+  before: Limits,
+  facts: Facts,
+  source: Context,
+  tightened: Side,
+  year: Year,
+) -> Bool {
   every context: Context, side: Side {
     @year(context, side) == before.year(context, side)
-      or (side == date.side
-        and @year(context, side) == date.year
-        and not before.cover(context, side, date.year)
-        and bears_on(facts, date, context))
+      or (side == tightened
+        and @year(context, side) == year
+        and not before.cover(context, side, year)
+        and reaches(facts, source, side, context))
   }
 }
 

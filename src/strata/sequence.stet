@@ -12,7 +12,7 @@ import ./chains {
 import ./date_index { DateIndex }
 import ./dates { Bound, Date, Side, Year }
 import ./dating {
-  are_clashing_bounds, bears_on, carries, has_no_clash, is_bound, is_evidence, is_nearest,
+  are_clashing_bounds, bears_on, carries, has_no_clash, is_bound, is_evidence, is_nearest, reaches,
   rule_out_date, rule_out_fact, rule_out_order,
 }
 import ./facts { Context, Fact, Facts, equation, observation }
