@@ -1,34 +1,23 @@
 // Gives each context a limit on each side that's at least as tight as its bound. A change that fits
 // the limits can't contradict a date, so it needs no search.
 //
-// A withdrawal only loosens bounds, so it leaves the limits alone. And in a long run of ever
-// tighter dates, the limits run ahead of them. So a limit may be too tight, and no answer or
-// refusal is taken from one without finding the date behind it. That takes longer where they're too
-// tight, so once searches have become costly, the limits are renewed.
+// All that limits need in order to be right is `hold_for`, and they may be tighter than that asks.
+// A withdrawal only loosens bounds, so it leaves them alone, and they may run ahead of the dates.
+// So a sequence takes no answer or refusal from its limits without finding the date behind it. Only
+// those fresh from `Limits.exact` are known to be the bounds, and `matrix.of` takes its bounds from
+// there.
+//
+// Searches take longer where limits are too tight, and renewing the limits makes them exact again.
+// Renewing and tightening are always right, and tuning.stet decides when they're worth it.
 import ./chains { Trail }
 import ./dates { Date, Side, Year, max_year }
 import ./dating { bears_on, carries, is_bound, reaches }
 import ./facts { Context, Fact, Facts }
 import ./proofs/chaining
 import ./renumbering { are_dates_renumbered, are_facts_renumbered }
+import ./tuning { Counts, Symptom, Tuning }
 
-// Renewing waits for this much searching for each limit and date, so that it costs less than that
-// did. It comes sooner if a change has crossed a limit, since more changes are likely to.
-const work_before_renewing = 32
-const work_before_renewing_crossed = 2
-
-// Limits don't run ahead until dates have set this many for each limit and date.
-const work_before_running_ahead = 16
-
-// Running ahead carries a second year, so it's only done where that may save this many.
-const fewest_steps_ahead = 16
-
-// The work is counted from when the limits were last renewed.
-pub type Limits {
-  years: Map<(Context, Side), Year>,
-  search_work: Int = 0,  // What searches for bounds have cost.
-  date_work: Int = 0,    // How many times a new date has set a limit.
-}
+pub type Limits { years: Map<(Context, Side), Year>, tuning: Tuning }
 
 // Each date is covered on its own context, and each fact passes on the limits at its ends.
 pub spec fn Limits.hold_for(self, facts: Facts, dates: Set<Date>) -> Bool {
@@ -46,7 +35,7 @@ pub spec fn Limits.are_passed_on(self, fact: Fact, side: Side) -> Bool {
   if @year(fact.start(direction), side) is some(year) { @cover(fact.end(direction), side, year) }
 }
 
-pub fn Limits.new() -> Limits { Limits { years: Map() } }
+pub fn Limits.new() -> Limits { Limits { years: Map(), tuning: Tuning.new() } }
 
 // Limits that are just the bounds.
 pub fn Limits.exact(facts: Facts, dates: Set<Date>) -> Limits {
@@ -92,8 +81,8 @@ pub fn Limits.allow_order(self, earlier: Context, later: Context) -> Bool {
   not (@year(earlier, :from) is some(from) and @year(later, :by) is some(by) and from > by)
 }
 
-// Counts what it cost to find a context's bound. If that shows its limit to be too tight, and
-// searches have become costly, all the limits are renewed.
+// Counts what it cost to find a context's bound. If that shows its limit to be too tight, all
+// the limits may be renewed.
 pub fn Limits.learn(
   edit self,
   facts: Facts,
@@ -106,8 +95,8 @@ pub fn Limits.learn(
   proved require @hold_for(facts, dates)
   claim @hold_for(facts, dates)
 
-  @search_work += work
-  if @year(context, side) != bound { @renew_after(work_before_renewing, facts, dates) }
+  @tuning.count_search(work)
+  if @year(context, side) != bound { @renew_if_due(:looser_bound, facts, dates) }
 }
 
 // Takes in a date that contradicts no bound.
@@ -115,23 +104,15 @@ pub fn Limits.add_date(edit self, facts: Facts, dates: Set<Date>, added: Date) {
   proved require @hold_for(facts, dates)
   claim @hold_for(facts, dates) and @cover(added.context, added.side, added.year)
 
-  if not @allow_date(added) { @renew_after(work_before_renewing_crossed, facts, dates) }
-  previous = @year(added.context, added.side)
-  reach = @tighten(facts, added.context, added.side, added.year)
-  @date_work += reach
-  is_costly = @date_work > work_before_running_ahead * (@years.size + dates.size)
-  if is_costly and reach > 0 and previous is some(year) {
-    @tighten(facts, added.context, added.side, @year_ahead(year, added.year, reach))
+  if not @allow_date(added) { @renew_if_due(:crossed_limit, facts, dates) }
+  Date { context, side, year } = added
+  previous = @year(context, side)
+  reach = @tighten(facts, context, side, year)
+  @tuning.count_date(reach)
+  if previous is some(limit)
+      and @tuning.year_ahead(limit, year, reach, @counts(dates)) is some(ahead) {
+    @tighten(facts, context, side, ahead)
   }
-}
-
-// Guesses where a run of dates that has gone from one year to another will be some steps later, so
-// that those steps needn't be carried. Any guess is safe. It goes further the more the run has
-// cost, and the more limits the last step reached, so n such dates are carried about sqrt(n) times.
-fn Limits.year_ahead(self, previous: Year, latest: Year, reach: Int) -> Year {
-  passes = @date_work / @years.size
-  steps = fewest_steps_ahead * (passes * reach / @years.size)
-  (latest + steps * (latest - previous)).clamp(-max_year, max_year)
 }
 
 // Takes in a fact that contradicts no bound, and is about to be added.
@@ -139,9 +120,7 @@ pub fn Limits.add_fact(edit self, facts: Facts, dates: Set<Date>, added: Fact) {
   proved require @hold_for(facts, dates)
   claim @hold_for(facts, dates) and @are_passed_on(added, :from) and @are_passed_on(added, :by)
 
-  if not @allow_order(added.from, added.to) {
-    @renew_after(work_before_renewing_crossed, facts, dates)
-  }
+  if not @allow_order(added.from, added.to) { @renew_if_due(:crossed_limit, facts, dates) }
 
   @pass_on(facts, added, :from)
   @pass_on(facts, added, :by)
@@ -157,11 +136,15 @@ pub fn Limits.forget(edit self, context: Context) {
   _ = @years.swap_remove((context, :by))
 }
 
-fn Limits.renew_after(edit self, work_for_each: Int, facts: Facts, dates: Set<Date>) {
+fn Limits.counts(self, dates: Set<Date>) -> Counts {
+  Counts { limits: @years.size, dates: dates.size }
+}
+
+fn Limits.renew_if_due(edit self, symptom: Symptom, facts: Facts, dates: Set<Date>) {
   proved require @hold_for(facts, dates)
   claim @hold_for(facts, dates)
 
-  if @search_work > work_for_each * (@years.size + dates.size) { self = Limits.exact(facts, dates) }
+  if @tuning.should_renew(symptom, @counts(dates)) { self = Limits.exact(facts, dates) }
 }
 
 fn Limits.pass_on(edit self, facts: Facts, fact: Fact, side: Side) {
