@@ -1,5 +1,5 @@
 // The lines of an edit file, and what each has to do to a sequence. README.md describes the format.
-import ./strata/chains { are_one, has_detour, leads_to, precedes }
+import ./strata/chains { are_one, has_detour, is_same_record, leads_to, precedes }
 import ./strata/dates { Date, Side, Year }
 import ./strata/dating { rule_out_date, rule_out_fact }
 import ./strata/facts { Context, Fact, Facts, equation, observation }
@@ -61,10 +61,6 @@ pub spec fn stands_after(facts: Facts, change: Edit, fact: Fact) -> Bool {
 pub spec fn date_stands_after(dates: Set<Date>, change: Edit, date: Date) -> Bool {
   if change is :renumber(a, b) { return yields_date(dates, a, b, date) }
   change == :add_date(date) or (dates.has(date) and change != :withdraw_date(date))
-}
-
-spec fn is_same_record(a: Fact, b: Fact) -> Bool {
-  a == b or (b.relation == :same_as and a == equation(b.to, b.from))
 }
 
 // Whether there's such a context once an edit has been applied.

@@ -75,6 +75,25 @@ pub spec fn is_shortest_detour(facts: Facts, chain: [Fact], a: Context, b: Conte
   }
 }
 
+// An equation is one record that stands as two facts, one each way round.
 pub spec fn has_equations_both_ways(facts: Facts) -> Bool {
   every a: Context, b: Context { facts.has(equation(a, b)) == facts.has(equation(b, a)) }
+}
+
+pub spec fn is_same_record(a: Fact, b: Fact) -> Bool {
+  a == b or (b.relation == :same_as and a == equation(b.to, b.from))
+}
+
+// This record stands afterwards, and no other comes or goes.
+pub spec fn adds_record(before: Facts, after: Facts, added: Fact) -> Bool {
+  every fact: Fact {
+    after.has(fact) == (before.has(fact) or is_same_record(fact, added))
+  }
+}
+
+// This record is gone afterwards, and no other comes or goes.
+pub spec fn removes_record(before: Facts, after: Facts, removed: Fact) -> Bool {
+  every fact: Fact {
+    after.has(fact) == (before.has(fact) and not is_same_record(fact, removed))
+  }
 }

@@ -6,8 +6,8 @@
 part bounds
 
 import ./chains {
-  Trail, are_one, has_detour, has_equations_both_ways, has_no_loop, is_shortest_chain,
-  is_shortest_detour, is_shortest_ordering, leads_to, precedes,
+  Trail, adds_record, are_one, has_detour, has_equations_both_ways, has_no_loop, is_shortest_chain,
+  is_shortest_detour, is_shortest_ordering, leads_to, precedes, removes_record,
 }
 import ./date_index { DateIndex }
 import ./dates { Bound, Date, Side, Year }
@@ -130,11 +130,7 @@ pub fn Sequence.observe(edit self, earlier: Context, later: Context) fails Refus
   claim identical(@dates, old @dates)
   claim if fails { @is_unchanged_from(old self) }
   claim if succeeds { adds_just(old @contexts, @contexts, [earlier, later]) }
-  claim if succeeds {
-    every fact: Fact {
-      @facts.has(fact) == ((old @facts).has(fact) or fact == observation(earlier, later))
-    }
-  }
+  claim if succeeds { adds_record(old @facts, @facts, observation(earlier, later)) }
 
   // A change that also makes a loop is refused as a loop, below.
   if @clashing_bounds(earlier, later) is some((from, by)) and not @is_earlier(later, earlier) {
@@ -178,12 +174,7 @@ pub fn Sequence.equate(edit self, a: Context, b: Context) fails Refusal {
   claim identical(@dates, old @dates)
   claim if fails { @is_unchanged_from(old self) }
   claim if succeeds { adds_just(old @contexts, @contexts, [a, b]) }
-  claim if succeeds {
-    every fact: Fact {
-      @facts.has(fact)
-        == ((old @facts).has(fact) or fact == equation(a, b) or fact == equation(b, a))
-    }
-  }
+  claim if succeeds { adds_record(old @facts, @facts, equation(a, b)) }
 
   (lower, higher) = if @levels.height(a) < @levels.height(b) { (a, b) } else { (b, a) }
   clash = @clashing_bounds(a, b) else @clashing_bounds(b, a)
@@ -214,12 +205,7 @@ pub fn Sequence.withdraw(edit self, withdrawn: Fact) fails Refusal {
   claim fails == not (old @facts).has(withdrawn)
   claim if fails { fails :not_recorded and identical(self, old self) }
   claim identical(@contexts, old @contexts) and identical(@dates, old @dates)
-  claim if succeeds {
-    every fact: Fact {
-      is_mirror = withdrawn.relation == :same_as and fact == equation(withdrawn.to, withdrawn.from)
-      @facts.has(fact) == ((old @facts).has(fact) and fact != withdrawn and not is_mirror)
-    }
-  }
+  claim if succeeds { removes_record(old @facts, @facts, withdrawn) }
 
   if not @facts.has(withdrawn) { fail :not_recorded }
   @facts.remove(withdrawn)
@@ -240,12 +226,7 @@ pub fn Sequence.separate(edit self, a: Context, b: Context) fails Refusal {
   claim if fails { identical(self, old self) }
   claim identical(@contexts, old @contexts) and identical(@dates, old @dates)
   claim if succeeds { not are_one(@facts, a, b) }
-  claim if succeeds {
-    every fact: Fact {
-      @facts.has(fact)
-        == ((old @facts).has(fact) and fact != equation(a, b) and fact != equation(b, a))
-    }
-  }
+  claim if succeeds { removes_record(old @facts, @facts, equation(a, b)) }
 
   if find_chain(@facts, :equations_except(a, b), a, b) is some(chain) { fail :still_equated(chain) }
 

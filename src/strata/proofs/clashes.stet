@@ -1,5 +1,7 @@
 // Proofs about which changes put a from bound above a by bound. There's no code here.
-import ../chains { Trail, are_one, has_equations_both_ways, is_chain, leads_to, precedes }
+import ../chains {
+  Trail, adds_record, are_one, has_equations_both_ways, is_chain, leads_to, precedes,
+}
 import ../dates { Date, Year }
 import ../dating {
   bears_on, clash, has_no_clash, is_bound, rule_out_date, rule_out_fact, rule_out_order,
@@ -21,13 +23,6 @@ pub proof fn a_clash_is_crossed_bounds(
 ) {
   require is_bound(facts, dates, context, :from, from), is_bound(facts, dates, context, :by, by)
   claim (from > by) == rule_out_order(facts, dates, context, context)
-}
-
-spec fn adds_record(before: Facts, after: Facts, added: Fact) -> Bool {
-  every fact: Fact {
-    is_mirror = added.relation == :same_as and fact == equation(added.to, added.from)
-    after.has(fact) == (before.has(fact) or fact == added or is_mirror)
-  }
 }
 
 // A fact is ruled out just when adding it would leave some context with no possible year.
