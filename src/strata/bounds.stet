@@ -47,7 +47,12 @@ fn Sequence.tightest_year(self, context: Context, side: Side, edit work: Int) ->
         or any lead in leads.items() { lead.context == other }
     }
 
-    if side.covers(best, next.limit) { continue }
+    if side.covers(best, next.limit) {
+      // This step makes the proof much quicker.
+      prove is_beaten(@limits, side, best, next.context)
+      continue
+    }
+
     if @date_index.tightest(next.context, side, edit work) is some(year)
         and not side.covers(best, year) {
       best = year

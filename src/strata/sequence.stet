@@ -3,11 +3,11 @@
 // A Sequence stores what the excavators recorded. Every order is worked out from those facts
 // when it's asked for, so nothing that was inferred can outlive the facts behind it. Its date
 // index, levels and limits only make it quick to find a bound, or to see that a new record fits.
-part bounds
+part bounds, proofs/sequence
 
 import ./chains {
-  Trail, adds_record, are_one, has_detour, has_equations_both_ways, has_no_loop, is_shortest_chain,
-  is_shortest_detour, is_shortest_ordering, leads_to, precedes, removes_record,
+  Trail, adds_record, are_one, has_detour, has_equations_both_ways, has_no_loop, is_same_record,
+  is_shortest_chain, is_shortest_detour, is_shortest_ordering, leads_to, precedes, removes_record,
 }
 import ./date_index { DateIndex }
 import ./dates { Bound, Date, Side, Year }
@@ -16,7 +16,7 @@ import ./dating {
   rule_out_date, rule_out_fact, rule_out_order,
 }
 import ./facts { Context, Fact, Facts, equation, observation }
-import ./levels { Levels, heights_survive_renumbering }
+import ./levels { Levels, exact_slack, heights_survive_renumbering }
 import ./limits { Limits, chains_pass_limits_on, limits_cover_bounds, limits_survive_renumbering }
 import ./proofs/chaining
 import ./proofs/clashes
@@ -132,28 +132,8 @@ pub fn Sequence.observe(edit self, earlier: Context, later: Context) fails Refus
   claim if succeeds { adds_just(old @contexts, @contexts, [earlier, later]) }
   claim if succeeds { adds_record(old @facts, @facts, observation(earlier, later)) }
 
-  // A change that also makes a loop is refused as a loop, below.
-  if @clashing_bounds(earlier, later) is some((from, by)) and not @is_earlier(later, earlier) {
-    proof clashes.clashing_contexts_are_apart(@facts, @dates, earlier, later)
-    fail :contradicts_bounds(from, by)
-  }
-
-  if not @levels.make_room(@facts, observation(earlier, later)) {
-    fail :contradicts(blocking_chain(@facts, later, earlier))
-  }
-
-  proof heights.later_is_higher(@levels, @facts)
-  @contexts.extend([earlier, later])
-  @limits.add_fact(@facts, @dates, observation(earlier, later))
-  @facts.add(observation(earlier, later))
-  proof clashes.only_harmful_facts_are_ruled_out(
-    old @facts,
-    @facts,
-    @dates,
-    observation(earlier, later),
-  )
-  @levels.spread_if_crowded()
-  proof heights.later_is_higher(@levels, @facts)
+  @make_room_for(observation(earlier, later))
+  @record(observation(earlier, later))
 }
 
 // Declares two contexts to be parts of one deposit. Each keeps its own observations.
@@ -176,28 +156,8 @@ pub fn Sequence.equate(edit self, a: Context, b: Context) fails Refusal {
   claim if succeeds { adds_just(old @contexts, @contexts, [a, b]) }
   claim if succeeds { adds_record(old @facts, @facts, equation(a, b)) }
 
-  (lower, higher) = if @levels.height(a) < @levels.height(b) { (a, b) } else { (b, a) }
-  clash = @clashing_bounds(a, b) else @clashing_bounds(b, a)
-  if clash is some((from, by)) and not @is_earlier(lower, higher) {
-    proof heights.later_is_higher(@levels, @facts)
-    fail :contradicts_bounds(from, by)
-  }
-
-  if not @levels.make_room(@facts, equation(higher, lower)) {
-    chain = blocking_chain(@facts, lower, higher)
-    proof heights.chains_rise(@levels, @facts, chain, lower, higher)
-    fail :contradicts(chain)
-  }
-
-  proof heights.later_is_higher(@levels, @facts)
-  @contexts.extend([a, b])
-  @limits.add_fact(@facts, @dates, equation(a, b))
-  @facts.add(equation(a, b))
-  @limits.add_fact(@facts, @dates, equation(b, a))
-  @facts.add(equation(b, a))
-  proof clashes.only_harmful_facts_are_ruled_out(old @facts, @facts, @dates, equation(a, b))
-  @levels.spread_if_crowded()
-  proof heights.later_is_higher(@levels, @facts)
+  @make_room_for(equation(a, b))
+  @record(equation(a, b))
 }
 
 // Takes back one observation or equation. Whatever follows from the other facts stays.
@@ -332,37 +292,10 @@ pub fn Sequence.renumber(edit self, old_number: Context, new_number: Context) fa
   link = equation(old_number, new_number)
   was_recorded = @facts.has(link)
   @equate(old_number, new_number)
-  prove @facts.has(link) and @facts.has(equation(new_number, old_number))
-  prove @levels.height(old_number) == @levels.height(new_number)
-  prove every side: Side {
-    @limits.year(old_number, side) == @limits.year(new_number, side)
-  }
-
+  proof equated_contexts_can_merge(self, old_number, new_number)
   if not was_recorded { @withdraw(link) }
-  spec ready = self
-
-  @facts.renumber(old_number, new_number)
-  @date_index.renumber(edit @dates, old_number, new_number)
+  @move_records(old_number, new_number)
   @contexts.swap_remove(old_number)
-  @levels.forget(old_number)
-  @limits.forget(old_number)
-  prove are_facts_renumbered(old @facts, @facts, old_number, new_number)
-  proof heights_survive_renumbering(
-    ready.levels, @levels, ready.facts, @facts, old_number, new_number,
-  )
-  proof limits_survive_renumbering(
-    ready.limits, @limits, ready.facts, @facts, ready.dates, @dates, old_number, new_number,
-  )
-  proof heights.later_is_higher(@levels, @facts)
-  proof renumbered.renumbering_keeps_equations_both_ways(old @facts, @facts, old_number, new_number)
-  proof clashes.only_harmful_renumberings_are_ruled_out(
-    old @facts,
-    @facts,
-    old @dates,
-    @dates,
-    old_number,
-    new_number,
-  )
 }
 
 // The tightest date that bears on one side of a context, with a shortest chain that any date of
@@ -416,6 +349,79 @@ pub fn Sequence.are_equated(self, a: Context, b: Context) -> Bool {
   claim result == are_one(@facts, a, b)
 
   find_chain(@facts, :equations, a, b) is not none
+}
+
+// Refuses a new fact that would make a loop, or else one that would contradict dates. For any
+// other, it moves the levels to agree with it.
+//
+// A loop is the first reason to give, but the dates have to be looked at first. The quick test for
+// a loop is to try to move the levels, and a change that's then refused mustn't have moved them.
+fn Sequence.make_room_for(edit self, added: Fact) fails Refusal {
+  proof heights.later_is_higher(@levels, @facts)
+
+  // An equation can only close a loop from its higher end to its lower one.
+  is_turned = added.relation == :same_as and @levels.height(added.from) < @levels.height(added.to)
+  closing = if is_turned { equation(added.to, added.from) } else { added }
+
+  if @bounds_against(added) is some((from, by)) {
+    if @why_earlier(closing.to, closing.from) is some(chain) { fail :contradicts(chain) }
+    proof clashes.clashing_contexts_are_apart(@facts, @dates, added.from, added.to)
+    fail :contradicts_bounds(from, by)
+  }
+
+  if not @levels.make_room(@facts, closing) {
+    chain = blocking_chain(@facts, closing.to, closing.from)
+    proof heights.chains_rise(@levels, @facts, chain, closing.to, closing.from)
+    fail :contradicts(chain)
+  }
+
+  proof heights.later_is_higher(@levels, @facts)
+}
+
+// Stores an observation, or an equation both ways round, once there's room for it.
+fn Sequence.record(edit self, added: Fact) {
+  proved require not rule_out_fact(@facts, @dates, added)
+  proved require every fact: Fact {
+    if is_same_record(fact, added) { exact_slack(@levels, fact) >= 0 }
+  }
+
+  claim adds_record(old @facts, @facts, added) and identical(@dates, old @dates)
+  claim adds_just(old @contexts, @contexts, [added.from, added.to])
+
+  @contexts.extend([added.from, added.to])
+  @limits.add_fact(@facts, @dates, added)
+  @facts.add(added)
+  if added.relation == :same_as {
+    mirror = equation(added.to, added.from)
+    @limits.add_fact(@facts, @dates, mirror)
+    @facts.add(mirror)
+  }
+
+  @levels.spread_if_crowded()
+  proof clashes.only_harmful_facts_are_ruled_out(old @facts, @facts, @dates, added)
+  proof heights.later_is_higher(@levels, @facts)
+}
+
+// Moves a context's records to another that has the same height and limits.
+fn Sequence.move_records(edit self, old_number: Context, new_number: Context) {
+  proved require @can_merge(old_number, new_number)
+  claim are_facts_renumbered(old @facts, @facts, old_number, new_number)
+  claim are_dates_renumbered(old @dates, @dates, old_number, new_number)
+  claim identical(@contexts, old @contexts)
+
+  @facts.renumber(old_number, new_number)
+  @date_index.renumber(edit @dates, old_number, new_number)
+  @levels.forget(old_number)
+  @limits.forget(old_number)
+  proof merging_keeps_the_rules(old self, @facts, @dates, @levels, @limits, old_number, new_number)
+}
+
+// The bounds that a new fact would cross. An equation may cross them either way round.
+fn Sequence.bounds_against(edit self, added: Fact) -> (Bound, Bound)? {
+  match added.relation {
+    :before => @clashing_bounds(added.from, added.to)
+    :same_as => @clashing_bounds(added.from, added.to) else @clashing_bounds(added.to, added.from)
+  }
 }
 
 // The from bound of one context and the by bound of another, if the first is the greater.

@@ -169,11 +169,12 @@ pub proof fn clashing_contexts_are_apart(
   earlier: Context,
   later: Context,
 ) {
-  require has_no_clash(facts, dates),
-    has_equations_both_ways(facts),
-    rule_out_order(facts, dates, earlier, later)
-  claim if leads_to(facts, later, earlier) { precedes(facts, later, earlier) }
+  require has_no_clash(facts, dates), has_equations_both_ways(facts)
+  claim if rule_out_order(facts, dates, earlier, later) and leads_to(facts, later, earlier) {
+    precedes(facts, later, earlier)
+  }
 
+  if not rule_out_order(facts, dates, earlier, later) { return }
   chaining.equality_is_an_equivalence(facts)
   prove not leads_to(facts, earlier, later) by {
     prove every date: Date {
