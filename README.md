@@ -1,17 +1,48 @@
 # harris
 
-A library that keeps the order of an excavation's contexts, and a command that applies a file of
-edits and prints the Harris matrix. Contexts can be equated and separated again. A change that would
-make a context earlier than itself is refused, with the chain of records that it contradicts. Dates
-from finds are carried through the sequence, and a change that contradicts them is refused too.
+This program works out the order in which the parts of an archaeological site were formed, from what
+its excavators recorded. It's a library in Stet, with a small command that drives it.
 
-## The command
+Excavators give a number to each layer, wall or pit that they uncover, and call it a *context*. They
+make three kinds of *record* about contexts:
+
+- An *observation* says that one context came before another.
+- An *equation* says that two contexts are parts of the same *deposit*, such as one floor that was
+  found in two trenches. A context that's equated with no other is a deposit by itself.
+- A *date* gives the earliest or the latest year in which a context could have been formed.
+
+From those the program makes a *Harris matrix*, which lists the deposits from the latest to the
+earliest, and shows only the links that can't be inferred from others. Any record can be withdrawn
+later. A change that would make a context earlier than itself, or that contradicts the dates, is
+refused with the chain of records that it contradicts.
+
+## A first example
+
+The command reads a file of edits, with one on each line. This is
+[examples/two-trenches.txt](examples/two-trenches.txt):
+
+    # Trench 1: topsoil (1) over a floor (11), over a wall's footing (12).
+    11 before 1
+    12 before 11
+    12 before 1     # This follows from the two above, so it's hidden.
+
+    # Trench 2: topsoil over a pit's fill (21), over a floor (22).
+    21 before 1
+    22 before 21
+
+    11 = 22         # The two floors are one.
+    ask 12 before 21
+    21 before 12    # This would make a loop, so it's refused.
+
+Build the command and run it, from the top of the project:
 
     stet build
     tmp/main examples/two-trenches.txt
 
-That prints the answer to the file's question, and then the matrix, latest first:
+It reports the refused line on standard error. Then it prints the answer to the question, and the
+matrix:
 
+    harris: line 12 is refused: it contradicts 12 before 11, 11 = 22, 22 before 21
     is 12 before 21? yes: 12 before 11, 11 = 22, 22 before 21
     row 1
       1 after 21
@@ -22,11 +53,11 @@ That prints the answer to the file's question, and then the matrix, latest first
     row 4
       12
 
-Each line is a deposit and its direct links. A link names equated contexts by their lowest number,
-and sharing a row doesn't make deposits the same age. The file's last edit is refused, on standard
-error:
+Each line of a row is a deposit and its direct links, so the topsoil, 1, comes directly after the
+pit's fill, 21. A link names equated contexts by their lowest number, and sharing a row doesn't make
+deposits the same age.
 
-    harris: line 12 is refused: it contradicts 12 before 11, 11 = 22, 22 before 21
+## The command
 
 With no file, the command reads standard input. Words are separated by spaces, and `#` begins a comment.
 A line ends with LF, CR LF or CR.
@@ -120,22 +151,23 @@ fn main() {
 }
 ```
 
-`ask_bound` learns from its searches, so a run of questions stays quick after a correction. `bound`
-gives the same answers, and works on a sequence that can't be changed, but it can't learn.
+`bound` gives the same answers as `ask_bound`, and works on a sequence that can't be changed. A
+sequence's `contexts` and `dates` are Sets that you can read. Its `facts` hold the observations and
+equations: `facts.has` looks for one, and `facts.leaving` lists those that lead up or down from a
+context.
 
 Two sequences are `==` just when they have the same contexts and the same standing records, so a copy
-serves to check for unsaved changes. Their `facts`, the observations and equations, compare in the
-same way. A hidden record counts, and so does a context with no records. `1 = 2` and `2 = 1` are the
-same record.
+serves to check for unsaved changes. Their `facts` compare in the same way. A hidden record counts, and
+so does a context with no records. `1 = 2` and `2 = 1` are the same record.
 
 ## What's proved
 
-These hold for every sequence, and for every call that returns.
+`stet prove --thorough` proves that these rules hold for every sequence, and for every call that returns.
 [chains.stet](src/strata/chains.stet) defines "earlier" and "equated" for the proofs,
 [dating.stet](src/strata/dating.stet) defines bounds and their evidence, and
 [renumbering.stet](src/strata/renumbering.stet) defines what a renumbering does to records.
 
-Changes and questions, in [sequence.stet](src/strata/sequence.stet):
+These are proved of changes and questions, in [sequence.stet](src/strata/sequence.stet):
 
 - No context is ever earlier than itself.
 - `A before B` is refused as a loop just when B is already earlier than A, is equated with it, or is A
@@ -168,7 +200,7 @@ Changes and questions, in [sequence.stet](src/strata/sequence.stet):
 - Two sequences are equal just when they have the same contexts and the same standing records. Their
   `facts` are equal just when they hold the same observations and equations.
 
-The matrix that `matrix.of` returns, in [matrix.stet](src/strata/matrix.stet):
+These are proved of the matrix that `matrix.of` returns, in [matrix.stet](src/strata/matrix.stet):
 
 - Each context is in just one deposit, with those that it's equated to and no others.
 - A deposit is in row 1 if nothing is later, and otherwise one row below the lowest deposit that's
@@ -178,7 +210,7 @@ The matrix that `matrix.of` returns, in [matrix.stet](src/strata/matrix.stet):
 - Following those links gives exactly the order of any two contexts, so hiding a link loses nothing.
 - Each deposit's bounds are exactly those of every context in it. Dates change no row or link.
 
-The command, in [main.stet](src/main.stet):
+This is proved of the command, in [main.stet](src/main.stet):
 
 - Once a line has been read as an edit, it's accepted or refused by the rules above, and changes
   records and contexts just as they say. The answers, reasons and matrix that the command prints are
@@ -188,47 +220,56 @@ The proofs rely on the claims of Stet's standard library and its graph package.
 
 ## What's only tested
 
-- That calls end, and without a panic. A few assumptions are checked as the code runs, such as that
-  the matrix has no loop and that no number overflows. Scripts try up to 100,000 contexts.
-- That edits stay quick on deep sites, recorded in several orders. A site of 10,000 contexts with a
-  tenth of them dated has to take under ten seconds, even with a hundred renumberings, or a hundred
-  dates on each dated context. So does revising every date of a site of 30,000. After corrections, a
-  question or a refusal about the date of each of 10,000 contexts has to take under two seconds in all,
-  where the chains are short. There's no test of speed for `ask A before B`.
-- That `bound` and `ask_bound` pick the same chain where several tie.
-- The rest of the command: reading each line, taking the lines in turn, what it prints, and its exit
+`stet test --thorough --scripts` tests the following, none of which is proved.
+
+- Calls end, and without a panic. A few assumptions are checked as the code runs, such as that the
+  matrix has no loop and that no number overflows. Scripts try up to 100,000 contexts.
+- A refused change doesn't alter which chain a later answer gives where several tie, and `bound` and
+  `ask_bound` pick the same one. Both are tested on generated edits.
+- The command reads each line rightly, takes the lines in turn, and gives the right output and exit
   code. It's run on generated files, and its answers, refusals and matrix are compared in full with
   what the library returns for the same calls. Input or output that fails has only fixed examples.
+- The library agrees with a slow model after every step of generated edits, and so does its matrix on
+  sequences of up to 170 contexts. That checks the proofs' definitions against a second reading of the
+  spec.
 
-The library is also compared with a slow model after every step of generated edits, and its matrix on
-sequences of up to 170 contexts. That checks the proofs' definitions against a second reading of the
-spec.
+## Speed and known limits
 
-## Speed
+A site of 10,000 contexts takes about 0.1 s, and one of 100,000 takes 1 to 2 s, if it's recorded in the
+order of digging with three observations for each context and dates on a tenth of them. All times here
+are from one machine, where they varied by up to twice.
 
-These times are from one machine, where they varied by up to twice from run to run. The sites have
-three observations for each context, and a dated site has dates on a tenth of its contexts.
+Speed is only tested. The scripts in test/ allow ten seconds for a dated site of 10,000 contexts in
+several orders, even with many dates or renumberings, and for revising every date of a site of 30,000.
+After corrections, they allow two seconds for a question or a refusal about the date of each of 10,000
+contexts, where the chains are short. Nothing times `ask A before B`.
 
-| File | 10,000 contexts | 100,000 contexts |
-|-|-|-|
-| In the order of digging, with no dates, or with its dates first or shuffled | 0.1 s | 1 to 2 s |
-| With its dates last, and each tighter than the one before | 0.2 s | 8 s |
-| The same, with twenty dates on each side of a dated context | 0.4 s | 25 to 45 s |
-| With one date withdrawn, and then every context's date asked | 0.1 s | 1 to 2 s |
-| With every date revised by a few years | 0.1 s | 1 to 2 s |
-| Dated, and then with every context renumbered | 0.1 s | 1 to 2 s |
+These are the known limits:
 
-An edit is quickest at the top or the bottom of what's known, so the order of a very large file
-matters. With 100,000 contexts, a file took up to 5 s shuffled, and a dated one up to 40 s with its
-lines sorted as text. The matrix's time grows with the square of the size, and a million contexts took
-one to two minutes.
+- The command holds all its answers in memory until the end. On 30,000 contexts with one date at the
+  bottom, asking every context's date printed 3 GB, and needed as much memory.
+- Separating and remaking every equation of a long chain is slow. It took about 5 s for 10,000.
+- The order of a very large file matters, since an edit is quickest at the top or the bottom of what's
+  known. With 100,000 contexts, a file took up to 5 s shuffled, and a dated one up to 40 s with its
+  lines sorted as text.
+- Dates are slowest when they come last and each is tighter than the one before. With 100,000 contexts
+  that took 8 s, or 25 to 45 s with twenty dates on each side of a dated context.
+- The matrix's time grows with the square of the size. A million contexts took one to two minutes.
+- Any one question or edit may go through the whole sequence, which took up to 20 ms on 30,000 contexts.
+- Finding a bound is slower after a withdrawal or a long run of ever tighter dates, and took up to 3 ms
+  on 10,000 contexts. The command and `ask_bound` recover after a few searches, but `bound` may take
+  that long on every call. So use `ask_bound` for many questions.
 
-Any one call may still go through the whole sequence. On 30,000 contexts, a far-reaching question took
-up to 10 ms, and an edit that reversed the order of the site's two halves up to 20 ms. On 10,000, a
-renumbering that was refused for a loop through the whole site took about 10 ms, and `ask date` up to
-1 ms.
+## Where things are
 
-A withdrawal itself takes no time to speak of. The next few questions or checks that it affects take
-longer, up to 3 ms each on 10,000 contexts, and then all bounds are worked out afresh. The same goes
-after a long run of ever tighter dates. The library's `bound` can't work them out afresh, so it may
-take that long on every call. Use `ask_bound` for many questions.
+| Place | What it holds |
+|-|-|
+| src/main.stet, edits.stet and wording.stet | The command, which reads lines and words the output |
+| src/tests | Its tests by subject, and on generated files |
+| src/strata/sequence.stet and matrix.stet | The library's changes and questions, and the matrix |
+| src/strata/levels.stet, limits.stet and date_index.stet | What a sequence keeps beside its records, to save searching |
+| src/strata/tuning.stet | The choices for limits.stet that only affect speed |
+| src/strata/*.tests | The library's tests, with the slow model in model.tests |
+| src/strata/proofs | Lemmas, which never run |
+| proofs | What `stet prove` saves of its long searches |
+| test | Scripts that run the built command |
