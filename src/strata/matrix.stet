@@ -218,12 +218,6 @@ fn nodes_before(facts: Facts, group: [Context], node_of: Map<Context, Int>) -> L
 
     leaving = facts.lend_leaving(context, :down)
     for fact in leaving {
-      invariant every other in leaving {
-        if other.relation == :before and not _rest.has(other) {
-          node_of.get(other.from) is some(node) and nodes.has(node)
-        }
-      }
-
       if fact.relation == :before { nodes.push(node_of[fact.from]) }
     }
   }

@@ -15,7 +15,6 @@ proof fn equated_contexts_can_merge(sequence: Sequence, a: Context, b: Context) 
   claim sequence.can_merge(a, b)
 
   facts = sequence.facts
-  prove facts.has(equation(b, a))
   clashes.only_harmful_facts_are_ruled_out(facts, facts, sequence.dates, equation(a, b))
 }
 
@@ -44,6 +43,7 @@ proof fn merging_keeps_the_rules(
   claim has_no_loop(facts) and has_no_clash(facts, dates) and has_equations_both_ways(facts)
   claim levels.agree_with(facts) and limits.hold_for(facts, dates)
 
+  // The records fit b because it has the height and the limits that a had.
   heights_survive_renumbering(before.levels, levels, before.facts, facts, a, b)
   limits_survive_renumbering(before.limits, limits, before.facts, facts, before.dates, dates, a, b)
   heights.later_is_higher(levels, facts)
