@@ -127,3 +127,24 @@ test "a loop is reported before a clash of dates" with scenarios {
   stderr = "harris: line 4 is refused: it contradicts 2 before 1\n"
   expect_run(input, CommandResult { exit_code: 1, stdout, stderr })
 }
+
+test "contexts are sorted as numbers, and years are printed in their plain form" with scenarios {
+  input = """
+    9223372036854775807 before 0
+    10 before 0
+    9 before 0
+    100 = 10
+    date 9 from -0
+    date 0 by 0043
+    """
+  stdout = """
+    row 1
+      0 after 9, 10, 9223372036854775807 (from 0, by 43)
+    row 2
+      9 (from 0, by 43)
+      10 = 100 (by 43)
+      9223372036854775807 (by 43)
+
+    """
+  expect_run(input, CommandResult { stdout })
+}

@@ -230,3 +230,27 @@ test "lines after a refused renumbering apply as though it weren't there" with s
   stderr = "harris: line 3 is refused: it contradicts 1 before 2\n"
   expect_run(input, CommandResult { exit_code: 1, stdout, stderr })
 }
+
+test "a renumbering is accepted once the date in its way is withdrawn" with scenarios {
+  input = """
+    4 before 3
+    2 before 1
+    date 4 from 1100
+    date 4 from 1101
+    date 1 by 1100
+    renumber 2 to 3
+    withdraw date 4 from 1101
+    renumber 2 to 3
+    """
+  stdout = """
+    row 1
+      1 after 3 (from 1100, by 1100)
+    row 2
+      3 after 4 (from 1100, by 1100)
+    row 3
+      4 (from 1100, by 1100)
+
+    """
+  stderr = "harris: line 6 is refused: it contradicts date 4 from 1101, 4 before 3, 2 before 1, date 1 by 1100\n"
+  expect_run(input, CommandResult { exit_code: 1, stdout, stderr })
+}
