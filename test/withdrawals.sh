@@ -63,7 +63,7 @@ for line in 'ask date %d' 'date %d from 9999999' "$((2 * count)) before %d"; do
         printf "%f %s\n", made, record
         printf "%f %s\n", made + 0.01 + rand(), kind == 2 ? "separate " at " " pit : "withdraw " record
       }
-    }' | sort -n | cut -d ' ' -f 2- > withdrawn
+    }' | sort_by_key > withdrawn
     shuffle $seed < from_the_top > shuffled
     awk -v line="$line" '{ printf line "\n", $1 }' $order > later
     expect_no_trace $later_code "withdrawals drawn from seed $seed, and then '$line' $order"
