@@ -10,7 +10,7 @@
 // Searches take longer where limits are too tight, and renewing the limits makes them exact again.
 // Renewing and tightening are always right, and tuning.stet decides when they're worth it.
 import ./chains { Trail }
-import ./dates { Date, Side, Year, max_year }
+import ./dates { Date, Side, Year }
 import ./dating { bears_on, carries, is_bound, reaches }
 import ./facts { Context, Fact, Facts }
 import ./proofs/chaining

@@ -2,10 +2,10 @@
 part proofs/matrix, proofs/reading
 
 import graph { Graph }
-import ./chains { Trail, are_one, directly_precedes, is_chain, is_ordering, leads_to, precedes }
+import ./chains { Trail, are_one, directly_precedes, is_chain, is_ordering, precedes }
 import ./dates { Date, Year }
 import ./dating { bears_on, is_bound }
-import ./facts { Context, Fact, Facts, equation, observation }
+import ./facts { Context, Fact, Facts }
 import ./grouping { is_group, is_partition }
 import ./limits { Limits }
 import ./links {

@@ -1,4 +1,5 @@
 import ./dates { formed_by, formed_from }
+import ./facts { observation }
 import ./helpers { observed }
 
 // Each link that's shown, as (earlier, later).

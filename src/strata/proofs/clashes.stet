@@ -1,7 +1,5 @@
 // Proofs about which changes put a from bound above a by bound. There's no code here.
-import ../chains {
-  Trail, adds_record, are_one, has_equations_both_ways, is_chain, leads_to, precedes,
-}
+import ../chains { Trail, adds_record, has_equations_both_ways, is_chain, leads_to, precedes }
 import ../dates { Date, Year }
 import ../dating {
   bears_on, clash, has_no_clash, is_bound, rule_out_date, rule_out_fact, rule_out_order,
